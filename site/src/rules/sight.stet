@@ -1,0 +1,82 @@
+// What the audience can see. There's no perspective, so it doesn't matter where a figure stands.
+import vectors { vec3 }
+import ./geometry { Facing, Point, Vector }
+import ./pose { Joint, Pose }
+import ./skeleton { Bone, Skeleton }
+
+// The audience looks down on the stage by this angle.
+const downward = (13.0).to_radians()
+
+// She turns this far to each side as she demonstrates.
+pub const widest_rock = 22.0
+
+// The moments of that turn at which her joints are checked.
+pub const glances = [-20.0, -10.0, 0.0, 10.0, 20.0]
+
+// A joint that shows at just one of those would be gone too soon to read.
+const fewest_clear_glances = 2
+
+// Two positions of a joint can be told apart if they're drawn this many centimeters apart.
+const smallest_difference = 14.0
+
+// The result's x and y say where a point is drawn, and its z grows toward the audience.
+pub fn as_seen(point: Vector) -> Vector {
+  (cos, sin) = (downward.cos(), downward.sin())
+  vec3(point.x, point.y * cos - point.z * sin, point.y * sin + point.z * cos)
+}
+
+// How near the audience this bone's surface is at a spot, or none if it isn't drawn there.
+fn surface_at(bone: Bone, spot: Point) -> F64? {
+  (start, end) = (as_seen(bone.start), as_seen(bone.end()))
+  var nearest: F64? = none
+  for step in 0..=16 {
+    fraction = F64(step) / 16.0
+    center = start.mix(end, fraction)
+    room = bone.radius(fraction).powi(2) - (spot - center.xy()).length_squared()
+    if room < 0.0 { continue }
+    depth = center.z + room.sqrt()
+    nearest = max(depth, nearest else depth)
+  }
+
+  nearest
+}
+
+// The bone that the audience sees at a spot.
+pub fn bone_at(body: Skeleton, spot: Point) -> Bone? {
+  hits = body.bones.filter_map(bone => (bone, try surface_at(bone, spot)))
+  (try hits.max_by(((_, depth)) => depth)).0
+}
+
+// Whether nothing hides the joint, or the part that shows which way it's bent.
+fn is_uncovered(body: Skeleton, joint: Joint) -> Bool {
+  hinge = body.hinge(joint)
+  at_pivot = bone_at(body, as_seen(hinge.pivot()).xy())
+  at_pointer = bone_at(body, as_seen(hinge.pointer.along(0.7)).xy())
+  (at_pivot == hinge.above or at_pivot == hinge.below) and at_pointer == hinge.pointer
+}
+
+// Where the end of a joint's pointer is drawn.
+pub fn tip(pose: Pose, facing: Facing, joint: Joint) -> Point {
+  as_seen(Skeleton.posed(pose, facing).hinge(joint).pointer.end()).xy()
+}
+
+// A limb that points at the audience can be in plain view and still look like another position.
+fn is_unmistakable(pose: Pose, facing: Facing, joint: Joint) -> Bool {
+  shown = tip(pose, facing, joint)
+  others = joint.bends().filter(bend => bend != pose.at(joint))
+  others.all(bend => {
+    (tip(pose.bent(joint, bend), facing, joint) - shown).length() >= smallest_difference
+  })
+}
+
+pub fn is_clear(pose: Pose, facing: Facing, joint: Joint) -> Bool {
+  is_uncovered(Skeleton.posed(pose, facing), joint) and is_unmistakable(pose, facing, joint)
+}
+
+pub fn shows_while_rocking(pose: Pose, facing: Facing, joint: Joint) -> Bool {
+  claim if result {
+    glances.any(rock => is_clear(pose, facing.turned(rock), joint))
+  }
+
+  glances.count(rock => is_clear(pose, facing.turned(rock), joint)) >= fewest_clear_glances
+}
