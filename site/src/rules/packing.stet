@@ -10,8 +10,8 @@ pub type Trunk = space.Bounds<F64>
 const lining = 3.0
 
 // The railway carries no trunk that's taller than this, or longer from corner to corner of its lid.
-pub const tallest_trunk = 165.0
-pub const widest_trunk = 180.0
+pub const tallest_trunk = 170.0
+pub const widest_trunk = 200.0
 
 // The smallest box that holds her, measured from the base of her spine, before she's turned.
 pub fn trunk_for(pose: Pose, tilt: F64) -> Trunk {

@@ -105,3 +105,12 @@ pub fn Pose.reflected(self) -> Pose {
     bends: [spine.reflected(), right_elbow, left_elbow, right_hip, left_hip, right_knee, left_knee],
   }
 }
+
+pub fn every_pose() -> List<Pose> {
+  var poses: List<Pose> = [Pose.straight()]
+  for joint in Joint.all {
+    poses = poses.flat_map(partial => joint.bends().map(bend => partial.bent(joint, bend)))
+  }
+
+  poses
+}

@@ -1,4 +1,4 @@
-import ./samples { every_pose, pose_of, tapped }
+import ./samples { pose_of, tapped }
 
 expect every_pose().size == 5 * 4 * 4 * 4 * 4 * 3 * 3
 

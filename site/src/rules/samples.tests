@@ -13,12 +13,3 @@ pub fn tapped(joints: [Joint]) -> Pose {
   for joint in joints { built = built.bent(joint, built.next_bend(joint)) }
   built
 }
-
-pub fn every_pose() -> List<Pose> {
-  var poses: List<Pose> = [Pose.straight()]
-  for joint in Joint.all {
-    poses = poses.flat_map(partial => joint.bends().map(bend => partial.bent(joint, bend)))
-  }
-
-  poses
-}

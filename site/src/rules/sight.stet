@@ -1,8 +1,8 @@
 // What the audience can see. There's no perspective, so it doesn't matter where a figure stands.
 import vectors { vec3 }
 import ./geometry { Facing, Point, Vector }
-import ./pose { Joint, Pose }
-import ./skeleton { Bone, Skeleton }
+import ./pose { Joint, JointKind, Pose }
+import ./skeleton { Bone, Part, Skeleton }
 
 // The audience looks down on the stage by this angle.
 const downward = (13.0).to_radians()
@@ -50,9 +50,18 @@ pub fn bone_at(body: Skeleton, spot: Point) -> Bone? {
 // Whether nothing hides the joint, or the part that shows which way it's bent.
 fn is_uncovered(body: Skeleton, joint: Joint) -> Bool {
   hinge = body.hinge(joint)
-  at_pivot = bone_at(body, as_seen(hinge.pivot()).xy())
+  at_pivot = bone_at(body, as_seen(hinge.pivot()).xy()) else return false
   at_pointer = bone_at(body, as_seen(hinge.pointer.along(0.7)).xy())
-  (at_pivot == hinge.above or at_pivot == hinge.below) and at_pointer == hinge.pointer
+  is_own_flesh =
+    at_pivot == hinge.above or at_pivot == hinge.below or encloses(at_pivot.part, joint.kind)
+  is_own_flesh and at_pointer == hinge.pointer
+}
+
+// The spine and the hips lie inside her, so seeing the flesh around them counts as seeing them.
+table encloses(part: Part, kind: JointKind) -> Bool {
+  :belly or :chest or :shoulder | :spine => true
+  :belly or :pelvis             | :hip   => true
+  _                             | _      => false
 }
 
 // Where the end of a joint's pointer is drawn.

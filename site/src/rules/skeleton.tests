@@ -1,5 +1,5 @@
-import ./pose { Bend }
-import ./samples { every_pose, pose_of, tapped }
+import ./pose { Bend, every_pose }
+import ./samples { pose_of, tapped }
 
 fn is_near(a: Vector, b: Vector) -> Bool { (a - b).length() < 0.001 }
 

@@ -1,0 +1,56 @@
+// Chooses the pose that she shows.
+import random
+import ./geometry { Facing }
+import ./packing { Trunk, can_travel, is_tangled, trunk_for }
+import ./pose { Joint, Pose, every_pose }
+import ./sight { shows_while_rocking }
+import ./tour { City }
+
+pub type Puzzle {
+  pub readonly city: City,
+  pub readonly target: Pose,
+  pub readonly facing: Facing,
+  pub readonly mannequin_facing: Facing,
+}
+  // Each bent joint can be seen during her demonstration.
+  claim every joint: Joint {
+    if @target.is_bent(joint) { shows_while_rocking(@target, @facing, joint) }
+  }
+  // Left and right always matter, and so the mannequin never starts out right.
+  claim @target.reflected() != @target
+  claim @target.bend_count() == @city.bends
+
+// Returns none if the pose would be unfair or impossible, or doesn't suit the city.
+// With `is_flipped`, both figures are turned to the other side of the house.
+pub fn Puzzle.of(city: City, target: Pose, is_flipped: Bool = false) -> Puzzle? {
+  sign = if is_flipped { -1.0 } else { 1.0 }
+  facing = Facing { yaw: city.yaw * sign, tilt: city.tilt }
+
+  if target.bend_count() != city.bends or target.reflected() == target { return none }
+  if not can_travel(trunk_for(target, city.tilt)) or is_tangled(target) { return none }
+  if Joint.all.any(
+    joint => target.is_bent(joint) and not shows_while_rocking(target, facing, joint)
+  ) {
+    return none
+  }
+
+  Puzzle { city, target, facing, mannequin_facing: Facing { yaw: city.mannequin_yaw * sign } }
+}
+
+pub fn Puzzle.deal(city: City, seed: Int) -> Puzzle {
+  claim result.city == city
+
+  var rng = random.new(seed)
+  is_flipped = rng.chance(0.5)
+
+  // Her spine is always one of the bends, or it wouldn't be much of an act.
+  var poses = every_pose().filter(pose => pose.is_bent(:spine))
+  rng.shuffle(edit poses)
+  for pose in poses {
+    if Puzzle.of(city, pose, is_flipped) is some(puzzle) { return puzzle }
+  }
+
+  panic("a test shows that every city has fair poses")
+}
+
+pub fn Puzzle.trunk(self) -> Trunk { trunk_for(@target, @facing.tilt) }
