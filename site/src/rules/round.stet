@@ -1,0 +1,60 @@
+// One try at one pose: study it, rebuild it, and close the lid.
+import ./pose { Pose }
+import ./puzzle { Puzzle }
+import ./verdict { Mistake, Verdict, judge }
+
+pub type Phase = studying | building | revealed
+
+pub type Stars = Int where 0 <= it <= 3
+
+pub type Round {
+  pub readonly puzzle: Puzzle,
+  pub readonly answer: Pose = Pose.straight(),
+  pub readonly phase: Phase = :studying,
+  pub readonly peeks: Size = 0,
+}
+
+pub fn Round.new(take puzzle: Puzzle) -> Round { Round { puzzle } }
+
+pub fn Round.start_building(edit self) {
+  if @phase == :studying { @phase = :building }
+}
+
+// Goes back for another look at her.
+pub fn Round.peek(edit self) {
+  claim @answer == old @answer
+
+  if @phase != :building { return }
+  @phase = :studying
+  @peeks += 1
+}
+
+pub fn Round.set_answer(edit self, answer: Pose) {
+  // Nobody can copy her while she's in view, or mend an answer that has been judged.
+  claim @answer == if @phase == :building { answer } else { old @answer }
+
+  if @phase == :building { @answer = answer }
+}
+
+pub fn Round.close_lid(edit self) {
+  if @phase == :building { @phase = :revealed }
+}
+
+pub fn Round.verdict(self) -> Verdict { judge(@puzzle.target, @answer) }
+
+pub fn Round.mistakes(self) -> List<Mistake> { verdict.mistakes(@puzzle.target, @answer) }
+
+pub fn Round.free_peeks_left(self) -> Int { max(@puzzle.city.free_peeks - @peeks, 0) }
+
+// Each peek past the free ones costs a star, but the last star is never taken.
+pub fn Round.stars_at_stake(self) -> Stars {
+  claim (result == 3) == (@peeks <= @puzzle.city.free_peeks)
+
+  3 - (@peeks - @puzzle.city.free_peeks).clamp(0, 2)
+}
+
+pub fn Round.stars_won(self) -> Stars {
+  claim (result > 0) == (@phase == :revealed and @answer == @puzzle.target)
+
+  if @phase == :revealed and @verdict() == :fits { @stars_at_stake() } else { 0 }
+}
