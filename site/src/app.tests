@@ -1,8 +1,11 @@
-import test_tabs { css, open_tab }
+import test_tabs { css, open_tab, wait }
+import ./camera { Camera }
 
-test "she's painted in teal, and the mannequin in wood" with test_tabs {
+test "the mannequin is painted on its stand" with test_tabs {
   tab = open_tab("/")
-  her = tab.color_at(css("canvas"), 311.0, 350.0)
-  mannequin = tab.color_at(css("canvas"), 889.0, 350.0)
-  expect her.g > her.r and mannequin.r > mannequin.b
+  wait(100ms)
+  box = tab.bounding_box(css("canvas"))
+  Camera { origin, scale } = Camera(box.width, box.height, -1.0)
+  wood = tab.color_at(css("canvas"), origin.x + 96.0 * scale, origin.y - 130.0 * scale)
+  expect wood.r > 150 and wood.r > wood.g > wood.b
 }

@@ -3,7 +3,8 @@ import browser
 import vectors { vec2, vec3 }
 import ../rules/geometry { Point, Vector }
 import ../rules/sight { as_seen }
-import ../rules/skeleton { Bone, Part, Skeleton }
+import ../rules/skeleton { Bone, Part }
+import ../scene { Figure }
 import ./brush { Pen, dot, fill, flatten, gold, ink, trace_capsule }
 import ./head
 
@@ -69,7 +70,8 @@ fn ball_layer(bone: Bone) -> Layer? {
   Layer { depth: as_seen(bone.start).z + bone.part.start_radius / 2.0 + 3.0, shape: :ball(bone) }
 }
 
-pub fn paint(pen: Pen, body: Skeleton, at: Vector, costume: Costume) {
+pub fn paint(pen: Pen, figure: Figure, costume: Costume) {
+  Figure { body, at } = figure
   var layers = body.bones.flat_map(bone_layers) + body.bones.filter_map(sequin_layer)
   if costume == :mannequin { layers += body.bones.filter_map(ball_layer) }
   layers.sort_by(layer => layer.depth)

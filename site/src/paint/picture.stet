@@ -1,0 +1,22 @@
+// Paints a whole scene, from the back of the stage to the front.
+import browser
+import ../camera { Camera }
+import ../scene { Scene }
+import ./brush { Pen }
+import ./figure
+import ./theater
+import ./trunk
+
+pub fn paint(pen: Pen, scene: Scene, width: F64, height: F64) {
+  Camera { origin, scale } = Camera(width, height, scene.focus)
+  pen.transform(scale, 0, 0, scale, origin.x, origin.y)
+  pen.line_join = :round
+  pen.line_cap = :round
+
+  theater.paint(pen)
+  theater.paint_stand(pen, scene.stand_yaw)
+  trunk.paint_inside(pen, scene.trunk)
+  figure.paint(pen, scene.mannequin, :mannequin)
+  figure.paint(pen, scene.her, :contortionist)
+  theater.paint_bulbs(pen)
+}
