@@ -42,3 +42,61 @@ main {
 }
 
 canvas { width: 100%; height: 100%; border-radius: 14px; box-shadow: 0 0 0 1px var(--line); }
+
+/* The panel beside the stage */
+
+.panel {
+  display: flex;
+  flex-direction: column;
+  gap: 0.7rem;
+  padding: 1.1rem;
+  overflow-y: auto;
+  border: 1px solid var(--line);
+  border-radius: 14px;
+  background: var(--panel);
+  font-size: 0.95rem;
+}
+
+.panel h2 { font-size: 1.6rem; outline: none; }
+.panel footer { display: grid; gap: 0.5rem; margin-top: auto; }
+.panel .primary { min-height: 2.9rem; font-size: 1.05rem; font-weight: 700; }
+.muted { color: var(--faint); }
+
+.billing { color: var(--gold); font: italic 1.2rem/1.35 var(--font-heading); }
+
+.count {
+  display: flex;
+  align-items: center;
+  gap: 0.7rem;
+  margin-block: 0.3rem;
+  padding-block: 0.7rem;
+  border-block: 1px solid var(--line);
+  font-size: 1.05rem;
+}
+
+.count strong { color: #7df0dc; font: 700 2.8rem/1 var(--font-heading); }
+
+.joints { display: grid; gap: 0.35rem; }
+.joint { display: grid; grid-template-columns: 3rem 1fr; align-items: center; gap: 0.3rem; }
+.joint:nth-child(even) { margin-top: 0.45rem; }
+.joint > span { width: min-content; font-size: 0.8rem; font-weight: 700; line-height: 1.15; }
+.joint > div { display: flex; padding: 3px; border-radius: 10px; background: var(--night); }
+
+.joint button {
+  flex: auto;
+  justify-content: center;
+  min-height: 2.1rem;
+  padding: 0 0.2rem;
+  border-radius: 7px;
+  color: var(--faint);
+  font-size: 0.85rem;
+  text-align: center;
+  white-space: nowrap;
+}
+
+.joint button:hover { color: var(--cream); }
+.joint button[aria-pressed="true"] { background: #7df0dc; color: var(--night); }
+.joint button:first-child[aria-pressed="true"] { background: var(--line); color: var(--cream); }
+
+.tools { display: flex; gap: 0.3rem; }
+.tools > :first-child { flex: 1; }

@@ -1,8 +1,39 @@
 // The state of the game, and the moves that change it.
+import extra/undo
+import router
+import ./motion { Motion }
+import ./rules/pose { Bend, Joint, Pose }
 import ./rules/puzzle { Puzzle }
 import ./rules/round { Round }
 import ./rules/tour { City }
 
-pub var round = new_round(:paris)
+// An address such as /?city=prague&pose=12 always opens on the same pose.
+var seed = (router.query("pose") else "").to_int() else new_seed()
+pub var round = Round(Puzzle.deal(City.from_name(router.query("city") else "") else :paris, @seed))
+pub var movement = Motion(@round)
+var history = undo.History<Pose>.new()
 
-fn new_round(city: City) -> Round { Round(Puzzle.deal(city, Random.below(1_000_000))) }
+pub live can_undo = @history.can_undo()
+
+fn new_seed() -> Int { Random.below(1_000_000) }
+
+pub fn advance(seconds: F64) { @movement.advance(@round, seconds) }
+
+pub fn start_building() { @round.start_building() }
+
+pub fn peek() { @round.peek() }
+
+pub fn bend(joint: Joint, position: Bend) { change_answer(@round.answer.bent(joint, position)) }
+
+pub fn straighten() { change_answer(Pose.straight()) }
+
+fn change_answer(answer: Pose) {
+  if @round.phase != :building or answer == @round.answer { return }
+  @history.record(@round.answer)
+  @round.set_answer(answer)
+}
+
+pub fn take_back() {
+  var answer = copy @round.answer
+  if @round.phase == :building and @history.undo(edit answer) { @round.set_answer(answer) }
+}

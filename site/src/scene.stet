@@ -2,6 +2,7 @@
 import math { tau }
 import vectors { vec3 }
 import ./camera { stand_offset }
+import ./motion { Motion, ease }
 import ./rules/geometry { Facing, Vector }
 import ./rules/puzzle { Puzzle }
 import ./rules/round { Round }
@@ -21,22 +22,24 @@ pub data Figure { body: Skeleton, at: Vector }
 // `spot` is the middle of the trunk's floor.
 pub data PlacedTrunk { size: Vector, spot: Vector, yaw: F64 }
 
-pub data Scene { her: Figure, mannequin: Figure, trunk: PlacedTrunk, stand_yaw: F64, focus: F64 }
+pub data Scene { her: Figure, mannequin: Figure, trunk: PlacedTrunk, stand_yaw: F64, curtain: F64, focus: F64 }
 
 pub fn rock_at(seconds: F64) -> F64 { widest_rock * (tau * seconds / seconds_per_rock).sin() }
 
-pub fn Scene.new(round: Round, seconds: F64) -> Scene {
+pub fn Scene.new(round: Round, motion: Motion) -> Scene {
   puzzle = round.puzzle
-  facing = puzzle.facing.turned(rock_at(seconds))
+  facing = puzzle.facing.turned(rock_at(motion.seconds))
+  curtain = ease(motion.curtain, 0.0, 1.0)
   Scene {
     her: in_trunk(puzzle, facing, her_spot),
     mannequin: Figure {
-      body: Skeleton.posed(round.answer, puzzle.mannequin_facing),
+      body: Skeleton(motion.posture, puzzle.mannequin_facing),
       at: stand_top,
     },
     trunk: PlacedTrunk { size: puzzle.trunk().size(), spot: her_spot, yaw: facing.yaw },
     stand_yaw: puzzle.mannequin_facing.yaw,
-    focus: -1.0,
+    curtain,
+    focus: 2.0 * curtain - 1.0,
   }
 }
 

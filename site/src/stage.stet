@@ -7,14 +7,12 @@ import ./scene { Scene }
 // A hidden tab gets no frames, so the show waits for it.
 const longest_frame_ms = 250.0
 
-var seconds = 0.0
-
 fn animate(canvas: HTMLCanvasElement) {
   pen = canvas.get_context("2d") else return
   var last_frame = await Window.next_frame()
   loop {
     now = await Window.next_frame()
-    @seconds += min(now - last_frame, longest_frame_ms) / 1000.0
+    game.advance(min(now - last_frame, longest_frame_ms) / 1000.0)
     last_frame = now
     paint(canvas, pen)
   }
@@ -30,7 +28,7 @@ fn paint(canvas: HTMLCanvasElement, pen: CanvasRenderingContext2D) {
   if canvas.height != rows { canvas.height = rows }
 
   pen.set_transform(density, 0, 0, density, 0, 0)
-  picture.paint(pen, Scene(game.round, @seconds), width, height)
+  picture.paint(pen, Scene(game.round, game.movement), width, height)
 }
 
 pub view Stage() {

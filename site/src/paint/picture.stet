@@ -3,6 +3,7 @@ import browser
 import ../camera { Camera }
 import ../scene { Scene }
 import ./brush { Pen }
+import ./curtain
 import ./figure
 import ./theater
 import ./trunk
@@ -18,5 +19,6 @@ pub fn paint(pen: Pen, scene: Scene, width: F64, height: F64) {
   trunk.paint_inside(pen, scene.trunk)
   figure.paint(pen, scene.mannequin, :mannequin)
   figure.paint(pen, scene.her, :contortionist)
+  curtain.paint(pen, scene.curtain)
   theater.paint_bulbs(pen)
 }

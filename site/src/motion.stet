@@ -1,0 +1,34 @@
+// The parts of the picture that move smoothly toward where the round says they should be.
+import ./rules/posture { Posture }
+import ./rules/round { Round }
+
+const seconds_to_draw_curtain = 0.6
+
+// How quickly a limb closes on its position, in natural logs a second.
+const limb_speed = 16.0
+
+pub type Motion {
+  pub readonly seconds: F64 = 0.0,
+  pub readonly posture: Posture,
+  pub readonly curtain: F64,  // It's up at 0, and down at 1.
+}
+
+pub fn Motion.new(round: Round) -> Motion {
+  Motion { posture: Posture.of(round.answer), curtain: 0.0 }
+}
+
+pub fn Motion.advance(edit self, round: Round, seconds: F64) {
+  @seconds += seconds
+  @posture = @posture.toward(Posture.of(round.answer), 1.0 - (-limb_speed * seconds).exp())
+
+  direction = if round.phase == :building { 1.0 } else { -1.0 }
+  @curtain = (@curtain + direction * seconds / seconds_to_draw_curtain).clamp(0.0, 1.0)
+}
+
+// Runs from 0 to 1 as `time` runs from `start` to `end`, gently at both ends.
+pub fn ease(time: F64, start: F64, end: F64) -> F64 {
+  part = ((time - start) / (end - start)).clamp(0.0, 1.0)
+  part * part * (3.0 - 2.0 * part)
+}
+
+expect [0.0, 1.0, 2.0, 3.0, 9.0].map(time => ease(time, 1.0, 3.0)) == [0.0, 0.0, 0.5, 1.0, 1.0]

@@ -1,0 +1,48 @@
+// Steps and questions that the page tests share.
+import test_tabs { BrowserTab, TestColor, css, open_blank_tab, wait }
+import ./camera { Camera }
+
+// Here her spine is bent back, her left hand is at her head, and her right leg is out.
+// She's turned 35 degrees to her right, and the mannequin 55 degrees to its left.
+pub const known_pose = "/?city=paris&pose=4"
+pub const right_answer: List<Text> = ["Spine: Back", "Left elbow: To head", "Right hip: Out"]
+
+pub fn open_game(address: Str = known_pose) -> BrowserTab {
+  tab = open_blank_tab()
+  tab.set_frame_rate(5)
+  tab.visit(address)
+  wait(500ms)
+  tab
+}
+
+pub fn build(tab: BrowserTab, bends: [Text]) {
+  tab.click("Drop the curtain")
+  for bend in bends { tab.click(bend) }
+  wait(1s)
+}
+
+// The position that's lit for each joint, from the spine to the right knee.
+pub fn positions(tab: BrowserTab) -> Text {
+  lit = tab.texts(css(".joint [aria-pressed=true]"))
+  lit.join(", ").replace("Straight", "-")
+}
+
+// The pixel that shows a spot, given in centimeters right of and above the middle of the floor.
+pub fn pixel(tab: BrowserTab, right: F64, up: F64) -> (F64, F64) {
+  box = tab.bounding_box(css("canvas"))
+  Camera { origin, scale } = Camera(box.width, box.height, 1.0)
+  (origin.x + right * scale, origin.y - up * scale)
+}
+
+pub fn color(tab: BrowserTab, right: F64, up: F64) -> TestColor {
+  (x, y) = pixel(tab, right, up)
+  tab.color_at(css("canvas"), x, y)
+}
+
+pub fn is_wood(it: TestColor) -> Bool { it.g > 105 and it.r > it.g + 20 and it.g > it.b + 40 }
+
+fn is_teal(it: TestColor) -> Bool { it.g > it.r + 60 }
+
+pub fn can_see_her(tab: BrowserTab) -> Bool {
+  [-110.0, -100.0, -90.0, -80.0].any(right => is_teal(color(tab, right, 100.0)))
+}
