@@ -57,7 +57,7 @@ canvas { width: 100%; height: 100%; border-radius: 14px; box-shadow: 0 0 0 1px v
   font-size: 0.95rem;
 }
 
-.panel h2 { font-size: 1.6rem; outline: none; }
+.panel h2 { font: 700 1.7rem/1.15 var(--font-heading); outline: none; }
 .panel footer { display: grid; gap: 0.5rem; margin-top: auto; }
 .panel .primary { min-height: 2.9rem; font-size: 1.05rem; font-weight: 700; }
 .muted { color: var(--faint); }
@@ -99,4 +99,31 @@ canvas { width: 100%; height: 100%; border-radius: 14px; box-shadow: 0 0 0 1px v
 .joint button:first-child[aria-pressed="true"] { background: var(--line); color: var(--cream); }
 
 .tools { display: flex; gap: 0.3rem; }
-.tools > :first-child { flex: 1; }
+.tools > :first-child { flex: 1; background: var(--line); }
+
+.mistakes { display: grid; gap: 0.35rem; margin: 0; padding: 0; list-style: none; }
+
+.mistakes li {
+  display: grid;
+  grid-template-columns: auto 1fr auto;
+  align-items: center;
+  column-gap: 0.6rem;
+  margin: 0;
+  padding: 0.4rem 0.7rem;
+  border-radius: 10px;
+  background: var(--night);
+  line-height: 1.25;
+}
+
+.mistakes .tag {
+  grid-row: span 2;
+  width: 1.6rem;
+  border-radius: 50%;
+  color: var(--night);
+  font: 700 1rem/1.6rem var(--font-heading);
+  text-align: center;
+}
+
+.mistakes strong { color: var(--cream); }
+.mistakes em { font-size: 0.85rem; font-style: normal; font-weight: 700; }
+.mistakes small { grid-column: span 2; color: var(--faint); }

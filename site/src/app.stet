@@ -1,5 +1,6 @@
 import ./game
 import ./panels/build { Build }
+import ./panels/outcome { Outcome, Suspense }
 import ./panels/study { Study }
 import ./stage { Stage }
 
@@ -11,7 +12,8 @@ view Page() {
       <section class="panel">
         match game.round.phase {
           :studying => <Study/>
-          :building | :revealed => <Build/>
+          :building => <Build/>
+          :revealed => if game.has_verdict { <Outcome/> } else { <Suspense/> }
         }
       </section>
     </main>

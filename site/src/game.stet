@@ -2,6 +2,7 @@
 import extra/undo
 import router
 import ./motion { Motion }
+import ./fitting
 import ./rules/pose { Bend, Joint, Pose }
 import ./rules/puzzle { Puzzle }
 import ./rules/round { Round }
@@ -14,6 +15,7 @@ pub var movement = Motion(@round)
 var history = undo.History<Pose>.new()
 
 pub live can_undo = @history.can_undo()
+pub live has_verdict = @movement.has_verdict()
 
 fn new_seed() -> Int { Random.below(1_000_000) }
 
@@ -37,3 +39,23 @@ pub fn take_back() {
   var answer = copy @round.answer
   if @round.phase == :building and @history.undo(edit answer) { @round.set_answer(answer) }
 }
+
+pub fn close_lid() {
+  if @round.phase != :building { return }
+  @round.close_lid()
+  @movement.begin_reveal(@round)
+}
+
+pub fn skip_reveal() { advance(fitting.finished) }
+
+pub fn play_in(city: City) {
+  @seed = new_seed()
+  @round = Round(Puzzle.deal(city, @seed))
+  @movement = Motion(@round)
+  @history.clear()
+
+  // The address may name the pose that has just been left.
+  if router.query("pose") is not none { router.replace("/") }
+}
+
+pub fn play_again() { play_in(@round.puzzle.city) }

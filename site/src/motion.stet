@@ -1,4 +1,5 @@
 // The parts of the picture that move smoothly toward where the round says they should be.
+import ./fitting
 import ./rules/posture { Posture }
 import ./rules/round { Round }
 
@@ -11,6 +12,8 @@ pub type Motion {
   pub readonly seconds: F64 = 0.0,
   pub readonly posture: Posture,
   pub readonly curtain: F64,  // It's up at 0, and down at 1.
+  pub readonly reveal_seconds: F64 = 0.0,
+  pub readonly viewing_yaw: F64 = 0.0,
 }
 
 pub fn Motion.new(round: Round) -> Motion {
@@ -19,11 +22,16 @@ pub fn Motion.new(round: Round) -> Motion {
 
 pub fn Motion.advance(edit self, round: Round, seconds: F64) {
   @seconds += seconds
+  if round.phase == :revealed { @reveal_seconds += seconds }
   @posture = @posture.toward(Posture.of(round.answer), 1.0 - (-limb_speed * seconds).exp())
 
   direction = if round.phase == :building { 1.0 } else { -1.0 }
   @curtain = (@curtain + direction * seconds / seconds_to_draw_curtain).clamp(0.0, 1.0)
 }
+
+pub fn Motion.begin_reveal(edit self, round: Round) { @viewing_yaw = fitting.best_viewing_yaw(round) }
+
+pub fn Motion.has_verdict(self) -> Bool { @reveal_seconds >= fitting.finished }
 
 // Runs from 0 to 1 as `time` runs from `start` to `end`, gently at both ends.
 pub fn ease(time: F64, start: F64, end: F64) -> F64 {

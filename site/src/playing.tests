@@ -46,3 +46,12 @@ fn is_teal(it: TestColor) -> Bool { it.g > it.r + 60 }
 pub fn can_see_her(tab: BrowserTab) -> Bool {
   [-110.0, -100.0, -90.0, -80.0].any(right => is_teal(color(tab, right, 100.0)))
 }
+
+pub fn submit(tab: BrowserTab, bends: [Text]) {
+  build(tab, bends)
+  tab.click("Close the lid")
+  tab.click("Skip to the verdict")
+  wait(500ms)
+}
+
+pub fn heading(tab: BrowserTab) -> Text { tab.texts(css("h2")).join("") }

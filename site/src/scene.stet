@@ -3,11 +3,13 @@ import math { tau }
 import vectors { vec3 }
 import ./camera { stand_offset }
 import ./motion { Motion, ease }
+import ./fitting
 import ./rules/geometry { Facing, Vector }
 import ./rules/puzzle { Puzzle }
 import ./rules/round { Round }
 import ./rules/sight { widest_rock }
-import ./rules/skeleton { Skeleton }
+import ./rules/skeleton { Bone, Skeleton }
+import ./rules/verdict { Mistake }
 
 pub const her_spot = vec3(-stand_offset, 0.0, 0.0)
 pub const stand_spot = vec3(stand_offset, 0.0, 0.0)
@@ -22,30 +24,45 @@ pub data Figure { body: Skeleton, at: Vector }
 // `spot` is the middle of the trunk's floor.
 pub data PlacedTrunk { size: Vector, spot: Vector, yaw: F64 }
 
-pub data Scene { her: Figure, mannequin: Figure, trunk: PlacedTrunk, stand_yaw: F64, curtain: F64, focus: F64 }
+// `bones` are where the mannequin's would be, if this one joint were put right.
+pub data Correction { mistake: Mistake, bones: List<Bone> }
+
+pub data Scene {
+  her: Figure,
+  mannequin: Figure,
+  trunk: PlacedTrunk,
+  stand_yaw: F64,
+  curtain: F64,
+  focus: F64,
+  corrections: List<Correction> = [],
+}
 
 pub fn rock_at(seconds: F64) -> F64 { widest_rock * (tau * seconds / seconds_per_rock).sin() }
 
 pub fn Scene.new(round: Round, motion: Motion) -> Scene {
+  if round.phase == :revealed { return fitting.stage(round, motion) }
+
   puzzle = round.puzzle
-  facing = puzzle.facing.turned(rock_at(motion.seconds))
+  hers = puzzle.facing.turned(rock_at(motion.seconds))
+  Scene.side_by_side(puzzle, motion, hers, puzzle.mannequin_facing)
+}
+
+// She's in her trunk, facing as `hers` says, and the mannequin is on its stand, facing as `its` does.
+pub fn Scene.side_by_side(puzzle: Puzzle, motion: Motion, hers: Facing, its: Facing) -> Scene {
   curtain = ease(motion.curtain, 0.0, 1.0)
   Scene {
-    her: in_trunk(puzzle, facing, her_spot),
-    mannequin: Figure {
-      body: Skeleton(motion.posture, puzzle.mannequin_facing),
-      at: stand_top,
-    },
-    trunk: PlacedTrunk { size: puzzle.trunk().size(), spot: her_spot, yaw: facing.yaw },
-    stand_yaw: puzzle.mannequin_facing.yaw,
+    her: in_trunk(puzzle, hers),
+    mannequin: Figure { body: Skeleton(motion.posture, its), at: stand_top },
+    trunk: PlacedTrunk { size: puzzle.trunk().size(), spot: her_spot, yaw: hers.yaw },
+    stand_yaw: its.yaw,
     curtain,
     focus: 2.0 * curtain - 1.0,
   }
 }
 
-pub fn in_trunk(puzzle: Puzzle, facing: Facing, spot: Vector) -> Figure {
+fn in_trunk(puzzle: Puzzle, facing: Facing) -> Figure {
   trunk = puzzle.trunk()
   floor_middle = vec3(trunk.center().x, trunk.low.y, trunk.center().z)
-  at = spot - Facing { yaw: facing.yaw }.rotation().rotate(floor_middle)
+  at = her_spot - Facing { yaw: facing.yaw }.rotation().rotate(floor_middle)
   Figure { body: Skeleton.posed(puzzle.target, facing), at }
 }

@@ -5,6 +5,7 @@ import ../scene { Scene }
 import ./brush { Pen }
 import ./curtain
 import ./figure
+import ./marks
 import ./theater
 import ./trunk
 
@@ -19,6 +20,9 @@ pub fn paint(pen: Pen, scene: Scene, width: F64, height: F64) {
   trunk.paint_inside(pen, scene.trunk)
   figure.paint(pen, scene.mannequin, :mannequin)
   figure.paint(pen, scene.her, :contortionist)
+  marks.paint_ghosts(pen, scene.mannequin, scene.corrections)
+  marks.paint_rings(pen, scene.her, scene.corrections)
+  marks.paint_rings(pen, scene.mannequin, scene.corrections)
   curtain.paint(pen, scene.curtain)
   theater.paint_bulbs(pen)
 }

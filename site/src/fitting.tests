@@ -1,0 +1,101 @@
+import test_tabs { BrowserTab, css, wait }
+import ./playing { build, color, heading, open_game, positions, right_answer, submit }
+import ./rules/pose { Pose }
+import ./rules/puzzle { Puzzle }
+import ./rules/tour { City }
+
+fn scene_at(puzzle: Puzzle, answer: Pose, seconds: F64) -> Scene {
+  var round = Round(puzzle)
+  round.start_building()
+  round.set_answer(answer)
+  round.close_lid()
+
+  var motion = Motion(round)
+  motion.begin_reveal(round)
+  motion.advance(round, seconds)
+  Scene(round, motion)
+}
+
+fn widest_gap(staged: Scene) -> F64 {
+  gaps = staged.her.body.bones.map(bone => {
+    (staged.mannequin.body.bone(bone.part, bone.side).end() - bone.end()).length()
+  })
+
+  gaps.max() else 0.0
+}
+
+test "the figures turn until a right answer lines up with her, bone for bone" {
+  for city in City.all {
+    puzzle = Puzzle.deal(city, 3)
+    expect widest_gap(scene_at(puzzle, puzzle.target, 0.0)) > 30.0
+    expect widest_gap(scene_at(puzzle, puzzle.target, aligned)) < 0.001
+  }
+}
+
+test "a lone mistake's dotted line follows her own limb" {
+  puzzle = Puzzle.deal(:paris, 4)
+  staged = scene_at(puzzle, puzzle.target.bent(:right_hip, :back), finished)
+  [correction] = staged.corrections else panic("there should be one")
+  expect correction.bones.map(bone => bone.part.name) == ["thigh", "shin", "foot"]
+  for bone in correction.bones {
+    expect (staged.her.body.bone(bone.part, :right).end() - bone.end()).length() < 0.001
+  }
+}
+
+fn listed(tab: BrowserTab, part: Str) -> Text { tab.texts(css(".mistakes {part}")).join(" / ") }
+
+test "the verdict waits for the reveal, and a right answer fits" with test_tabs {
+  tab = open_game()
+  build(tab, right_answer)
+  tab.click("Close the lid")
+  wait(2s)
+  expect heading(tab) == "Will she fit?"
+  wait(4s)
+  expect heading(tab) == "She fits!" and listed(tab, "li") == ""
+}
+
+test "exchanging left and right is called a mirror image" with test_tabs {
+  tab = open_game()
+  submit(tab, ["Spine: Back", "Right elbow: To head", "Left hip: Out"])
+  expect heading(tab) == "A mirror image!"
+  expect listed(tab, "strong") == "Left elbow / Right elbow / Left hip / Right hip"
+}
+
+test "a mirror image with a bend missing isn't called one" with test_tabs {
+  tab = open_game()
+  submit(tab, ["Spine: Back", "Right elbow: To head"])
+  expect heading(tab) == "The lid won't shut"
+  expect tab.is_visible("3 joints are wrong. Each dotted line puts one joint right.")
+  expect listed(tab, ".tag") == "1 / 2 / 3"
+  expect listed(tab, "strong") == "Left elbow / Right elbow / Right hip"
+  expect listed(tab, "em") == "Sides swapped / Sides swapped / Forgotten"
+  expect listed(tab, "li:last-child small") == "Hers: out. Yours: straight."
+}
+
+test "a wrong joint is ringed in its kind's color" with test_tabs {
+  tab = open_game()
+  submit(tab, right_answer + ["Left knee: Half bent"])
+  expect listed(tab, "em") == "Extra bend"
+
+  // That knee is 9 cm to the side and 56 cm up, so at 30 degrees it's drawn at about (104, 55).
+  ring = color(tab, 104.0 - 6.5, 55.0)
+  expect (ring.r, ring.g, ring.b) == (0xc9, 0xf2, 0x6b)
+}
+
+test "a new pose starts with a straight mannequin, and nothing to undo" with test_tabs {
+  tab = open_game()
+  submit(tab, ["Spine: Left"])
+  tab.click("Try a new pose")
+  expect heading(tab) == "Study her pose" and tab.address() == "/"
+  build(tab, [])
+  expect positions(tab) == "-, -, -, -, -, -, -"
+  expect tab.is_disabled("Undo") and tab.is_disabled("Close the lid")
+}
+
+test "a double click on the way back from a peek doesn't close the lid" with test_tabs {
+  tab = open_game()
+  build(tab, ["Spine: Left"])
+  tab.click("Peek (1 free)")
+  tab.double_click("Back to the mannequin")
+  expect heading(tab) == "Bend the mannequin"
+}

@@ -1,0 +1,60 @@
+// Paints the marks that point out wrong joints.
+import browser
+import vectors { vec2 }
+import ../rules/geometry { Point }
+import ../rules/verdict { MistakeKind }
+import ../scene { Correction, Figure }
+import ./brush { Pen, dot, flatten, ink, stroke, trace_circle, trace_line, write }
+
+// The list beside the stage uses these colors too.
+pub table color_of(kind: MistakeKind) -> Literal {
+  :swapped => "#8ec5ff"
+  :forgotten => "#ff8585"
+  :extra => "#c9f26b"
+  :wrong_bend => "#e5a3ff"
+}
+
+// Shows where each wrong limb of the mannequin should have gone.
+pub fn paint_ghosts(pen: Pen, mannequin: Figure, corrections: [Correction]) {
+  for correction in corrections {
+    color = color_of(correction.mistake.kind)
+    last = correction.bones.last() else continue
+    path = correction.bones.map(bone => bone.start) + [last.end()]
+
+    pen.save()
+    trace_line(pen, path.map(point => flatten(mannequin.at + point)))
+    pen.global_alpha = 0.3
+    stroke(pen, color, 9.0)
+    pen.global_alpha = 1
+    pen.set_line_dash([2.0, 3.5])
+    stroke(pen, color, 1.5)
+    trace_circle(pen, flatten(mannequin.at + last.end()), max(last.part.end_radius, 4.5))
+    stroke(pen, color, 1.5)
+    pen.restore()
+  }
+}
+
+// Rings each wrong joint, and numbers it as the list does.
+pub fn paint_rings(pen: Pen, figure: Figure, corrections: [Correction]) {
+  pivots = corrections.map(it => flatten(figure.at + figure.body.hinge(it.mistake.joint).pivot()))
+  var taken = copy pivots
+  for index, correction in corrections {
+    color = color_of(correction.mistake.kind)
+    trace_circle(pen, pivots[index], 6.5)
+    stroke(pen, ink, 3.6)
+    stroke(pen, color, 2.0)
+
+    tag = roomiest_spot(pivots[index], taken)
+    taken.push(tag)
+    dot(pen, tag, 6.6, ink)
+    dot(pen, tag, 5.8, color)
+    write(pen, "{index + 1}", tag + vec2(0.0, 0.4), 9.0, ink)
+  }
+}
+
+// Finds a place for a number on the edge of its ring, as far as it can be from the other marks.
+fn roomiest_spot(pivot: Point, taken: [Point]) -> Point {
+  others = taken.filter(other => other != pivot)
+  spots = [vec2(9.0, -9.0), vec2(-9.0, -9.0), vec2(9.0, 9.0), vec2(-9.0, 9.0)].map(it => pivot + it)
+  spots.max_by(spot => others.map(other => (other - spot).length()).min() else 0.0) else pivot
+}

@@ -1,0 +1,45 @@
+// What's beside the stage once the lid has been closed.
+import ../game
+import ../paint/marks { color_of }
+import ../rules/verdict { Mistake, Verdict }
+
+pub table headline(verdict: Verdict) -> Str {
+  :fits => "She fits!"
+  :mirrored => "A mirror image!"
+  :jammed => "The lid won't shut"
+}
+
+pub view Suspense() {
+  <h2 tabindex="-1" autofocus>"Will she fit?"</h2>
+  <p class="billing">"A drum roll, please, as the two of them turn to face the same way…"</p>
+  <footer><button class="primary" on.click={game.skip_reveal()}>"Skip to the verdict"</button></footer>
+}
+
+pub view Outcome() {
+  live verdict = game.round.verdict()
+  live mistakes = game.round.mistakes()
+
+  <h2 tabindex="-1" autofocus>{headline(@verdict)}</h2>
+  <p class="summary">
+    match @verdict {
+      :fits => "Every joint matches. The trunk is shut and ready for the train."
+      :mirrored => "You remembered every bend, but exchanged her left and right. Her trunk is only lined one way."
+      :jammed => "{@mistakes.size.with_noun("joint is", "joints are")} wrong. Each dotted line puts one joint right."
+    }
+  </p>
+  if not @mistakes.is_empty() {
+    <ol class="mistakes">
+      for index, mistake in @mistakes { <MistakeRow number={index + 1} mistake={mistake}/> }
+    </ol>
+  }
+  <footer><button class="primary" on.click={game.play_again()}>"Try a new pose"</button></footer>
+}
+
+view MistakeRow(number: Int, mistake: Mistake) {
+  <li style.color={color_of(mistake.kind)}>
+    <span class="tag" style.background-color={color_of(mistake.kind)}>{number}</span>
+    <strong>{mistake.joint.label}</strong>
+    <em>{mistake.kind.label}</em>
+    <small>"Hers: {mistake.wanted.label.lower_ascii()}. Yours: {mistake.given.label.lower_ascii()}."</small>
+  </li>
+}
