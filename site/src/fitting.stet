@@ -1,15 +1,23 @@
 // Stages the reveal, as a function of the time since the player closed the lid.
+import math { pi }
+import vectors { vec3 }
 import ./motion { Motion, ease }
 import ./rules/geometry { Facing, turn_between }
 import ./rules/round { Round }
 import ./rules/sight { is_clear }
 import ./rules/skeleton { Skeleton }
-import ./scene { Correction, Figure, Scene, her_spot, rock_at, stand_top }
+import ./scene { Correction, Scene, her_spot, rock_at }
 
 // These cues are in seconds.
 const turn_starts = 0.5
-const aligned = 1.9
-pub const finished = 2.4
+const aligned = 1.8
+const hop_starts = 2.1
+const inside = 2.9
+pub const lid_lands = 3.6
+const front_closed = 4.2
+pub const finished = 4.8
+
+const lid_travel = 320.0
 
 // The earlier of these face the audience more.
 const viewing_yaws = [30.0, -30.0, 55.0, -55.0, 125.0, -125.0, 150.0, -150.0]
@@ -46,8 +54,46 @@ pub fn stage(round: Round, motion: Motion) -> Scene {
 
   var staged = Scene.side_by_side(puzzle, motion, hers, its)
   staged.focus = staged.curtain
+  if round.verdict() == :fits { pack(edit staged, time) } else { jam(edit staged, time) }
   if time >= finished { staged.corrections = corrections(round, its) }
   staged
+}
+
+// The mannequin disappears into her shape, and the shut trunk takes the middle of the stage.
+fn pack(edit staged: Scene, time: F64) {
+  slide = her_spot * -ease(time, front_closed, finished)
+  staged.trunk.spot += slide
+  staged.her.at += slide
+  staged.stand.spot += slide * 6.0
+  hop_into_trunk(edit staged, ease(time, hop_starts, inside))
+  staged.trunk.lid_gap = falling_lid(time)
+  staged.trunk.front_raised = ease(time, lid_lands, front_closed)
+  staged.confetti_seconds = time - finished
+}
+
+// The wrong limbs stick out from behind her, so the lid bounces off and the mannequin goes back.
+fn jam(edit staged: Scene, time: F64) {
+  hop_into_trunk(
+    edit staged,
+    ease(time, hop_starts, inside) - ease(time, lid_lands + 0.4, finished),
+  )
+  staged.trunk.lid_gap = if time < lid_lands { falling_lid(time) } else { bouncing_lid(time) }
+}
+
+fn hop_into_trunk(edit staged: Scene, progress: F64) {
+  arc = vec3(0.0, 25.0 * (pi * progress).sin(), 0.0)
+  staged.mannequin.at = staged.mannequin.at.mix(staged.her.at, progress) + arc
+}
+
+fn falling_lid(time: F64) -> F64? {
+  if time < hop_starts { return none }
+  lid_travel * (1.0 - ease(time, hop_starts, lid_lands))
+}
+
+fn bouncing_lid(time: F64) -> F64? {
+  if time >= finished { return none }
+  10.0 * (16.0 * (time - lid_lands)).sin().abs()
+    + lid_travel * ease(time, lid_lands + 0.3, finished)
 }
 
 // Each correction mends just its own joint, so that one mistake doesn't make another look worse.

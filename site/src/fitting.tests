@@ -42,6 +42,16 @@ test "a lone mistake's dotted line follows her own limb" {
   }
 }
 
+test "the trunk only shuts on the right answer" {
+  puzzle = Puzzle.deal(:paris, 4)
+  right = scene_at(puzzle, puzzle.target, finished).trunk
+  expect right.lid_gap == 0.0 and right.front_raised == 1.0 and right.destination == "Paris"
+
+  wrong = scene_at(puzzle, puzzle.target.reflected(), finished + 1.0)
+  expect wrong.trunk.lid_gap is none and wrong.trunk.front_raised == 0.0
+  expect wrong.confetti_seconds == 0.0 and wrong.mannequin.at == vec3(96.0, 100.0, 0.0)
+}
+
 fn listed(tab: BrowserTab, part: Str) -> Text { tab.texts(css(".mistakes {part}")).join(" / ") }
 
 test "the verdict waits for the reveal, and a right answer fits" with test_tabs {

@@ -12,17 +12,25 @@ import ./rules/skeleton { Bone, Skeleton }
 import ./rules/verdict { Mistake }
 
 pub const her_spot = vec3(-stand_offset, 0.0, 0.0)
-pub const stand_spot = vec3(stand_offset, 0.0, 0.0)
+const stand_spot = vec3(stand_offset, 0.0, 0.0)
 
-// The mannequin is fixed to the top of its stand by the base of its spine.
-pub const stand_top = vec3(stand_offset, 100.0, 0.0)
+// The mannequin is fixed to the top of this by the base of its spine.
+pub const stand_pole = vec3(0.0, 100.0, 0.0)
 
 const seconds_per_rock = 5.0
 
 pub data Figure { body: Skeleton, at: Vector }
 
-// `spot` is the middle of the trunk's floor.
-pub data PlacedTrunk { size: Vector, spot: Vector, yaw: F64 }
+pub data PlacedTrunk {
+  size: Vector,
+  spot: Vector,  // The middle of its floor.
+  yaw: F64,
+  destination: Text,
+  lid_gap: F64? = none,  // How far the lid hangs above the trunk, if it's in sight.
+  front_raised: F64 = 0.0,  // The walls that face the audience are off at 0, and on at 1.
+}
+
+pub data Stand { spot: Vector, yaw: F64 }
 
 // `bones` are where the mannequin's would be, if this one joint were put right.
 pub data Correction { mistake: Mistake, bones: List<Bone> }
@@ -31,10 +39,11 @@ pub data Scene {
   her: Figure,
   mannequin: Figure,
   trunk: PlacedTrunk,
-  stand_yaw: F64,
+  stand: Stand,
   curtain: F64,
   focus: F64,
   corrections: List<Correction> = [],
+  confetti_seconds: F64 = 0.0,
 }
 
 pub fn rock_at(seconds: F64) -> F64 { widest_rock * (tau * seconds / seconds_per_rock).sin() }
@@ -52,9 +61,9 @@ pub fn Scene.side_by_side(puzzle: Puzzle, motion: Motion, hers: Facing, its: Fac
   curtain = ease(motion.curtain, 0.0, 1.0)
   Scene {
     her: in_trunk(puzzle, hers),
-    mannequin: Figure { body: Skeleton(motion.posture, its), at: stand_top },
-    trunk: PlacedTrunk { size: puzzle.trunk().size(), spot: her_spot, yaw: hers.yaw },
-    stand_yaw: its.yaw,
+    mannequin: Figure { body: Skeleton(motion.posture, its), at: stand_spot + stand_pole },
+    trunk: PlacedTrunk { size: puzzle.trunk().size(), spot: her_spot, yaw: hers.yaw, destination: puzzle.city.label },
+    stand: Stand { spot: stand_spot, yaw: its.yaw },
     curtain,
     focus: 2.0 * curtain - 1.0,
   }

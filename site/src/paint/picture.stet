@@ -3,6 +3,7 @@ import browser
 import ../camera { Camera }
 import ../scene { Scene }
 import ./brush { Pen }
+import ./confetti
 import ./curtain
 import ./figure
 import ./marks
@@ -15,14 +16,16 @@ pub fn paint(pen: Pen, scene: Scene, width: F64, height: F64) {
   pen.line_join = :round
   pen.line_cap = :round
 
-  theater.paint(pen)
-  theater.paint_stand(pen, scene.stand_yaw)
+  theater.paint(pen, [scene.trunk.spot, scene.stand.spot])
+  theater.paint_stand(pen, scene.stand)
   trunk.paint_inside(pen, scene.trunk)
   figure.paint(pen, scene.mannequin, :mannequin)
   figure.paint(pen, scene.her, :contortionist)
+  trunk.paint_outside(pen, scene.trunk)
   marks.paint_ghosts(pen, scene.mannequin, scene.corrections)
   marks.paint_rings(pen, scene.her, scene.corrections)
   marks.paint_rings(pen, scene.mannequin, scene.corrections)
   curtain.paint(pen, scene.curtain)
   theater.paint_bulbs(pen)
+  confetti.paint(pen, scene.confetti_seconds)
 }

@@ -3,17 +3,17 @@ import browser
 import math { tau }
 import vectors { vec2, vec3 }
 import ../rules/geometry { Facing, Point, Vector }
-import ../scene { her_spot, stand_spot, stand_top }
+import ../scene { Stand, stand_pole }
 import ./brush { Pen, cream, dot, fill, flatten, gold, ink, stroke, trace_line, write }
 
 // The scenery reaches past the edges of any canvas.
 const reach = 900.0
 const horizon = -46.0
 
-pub fn paint(pen: Pen) {
+pub fn paint(pen: Pen, lit_spots: [Vector]) {
   paint_tent(pen)
   paint_ring(pen)
-  for spot in [her_spot, stand_spot] { paint_spotlight(pen, flatten(spot)) }
+  for spot in lit_spots { paint_spotlight(pen, flatten(spot)) }
 }
 
 fn paint_tent(pen: Pen) {
@@ -66,18 +66,18 @@ pub fn paint_bulbs(pen: Pen) {
 }
 
 // The base is marked with the mannequin's own left and right.
-pub fn paint_stand(pen: Pen, yaw: F64) {
-  top = stand_spot + vec3(0.0, 5.0, 0.0)
-  trace_oval(pen, flatten(stand_spot), 62.0, 14.0)
+pub fn paint_stand(pen: Pen, stand: Stand) {
+  top = stand.spot + vec3(0.0, 5.0, 0.0)
+  trace_oval(pen, flatten(stand.spot), 62.0, 14.0)
   fill(pen, "#4a2917")
   stroke(pen, ink, 0.9)
   trace_oval(pen, flatten(top), 62.0, 14.0)
   fill(pen, "#7b4a27")
   stroke(pen, gold, 0.9)
-  trace_line(pen, [flatten(top), flatten(stand_top)])
+  trace_line(pen, [flatten(top), flatten(stand.spot + stand_pole)])
   stroke(pen, "#8d87a3", 2.0)
 
-  left = Facing { yaw }.rotation().rotate(vec3(52.0, 0.0, 0.0))
+  left = Facing { yaw: stand.yaw }.rotation().rotate(vec3(52.0, 0.0, 0.0))
   for (letter, spot) in [("L", top + left), ("R", top - left)] {
     dot(pen, flatten(spot), 6.0, ink)
     write(pen, letter, flatten(spot) + vec2(0.0, 0.5), 8.0, cream)

@@ -1,9 +1,12 @@
-// Paints her trunk. The walls that face the audience are left off, so they never hide her.
+// Paints her trunk. The walls that face the audience are left off until she's packed.
 import browser
-import vectors { vec3 }
+import vectors { vec2, vec3 }
 import ../rules/geometry { Facing, Vector }
 import ../scene { PlacedTrunk }
-import ./brush { Pen, dot, fill, flatten, gold, stroke, trace_line }
+import ./brush { Pen, cream, dot, fill, flatten, gold, stroke, trace_line, write }
+
+const leather = "#1f6b70"
+const lid_thickness = 9.0
 
 // A wall's two corners on the floor. Seen from outside, `from` is on the left.
 data Wall { from: Vector, to: Vector, height: F64 }
@@ -26,7 +29,8 @@ fn Wall.width(self) -> F64 { (@to - @from).length() }
 
 // Lets `decorate` draw flat on the wall, in centimeters from its top corner, and then shades it.
 fn on_wall(pen: Pen, wall: Wall, color: Str, decorate: fn()) {
-  corner = flatten(wall.from + vec3(0.0, wall.height, 0.0))
+  up = vec3(0.0, wall.height, 0.0)
+  corner = flatten(wall.from + up)
   along = (wall.to - wall.from).normalize_or_zero()
   (across, down) = (flatten(along), flatten(vec3(0.0, -1.0, 0.0)))
 
@@ -37,15 +41,14 @@ fn on_wall(pen: Pen, wall: Wall, color: Str, decorate: fn()) {
   fill(pen, color)
   pen.clip()
   decorate()
-  pen.fill_style = "rgb(20 4 24 / {0.18 + 0.18 * along.z * -along.x.sign()})"
+  pen.fill_style = "rgb(20 4 24 / {0.11 + 0.11 * along.z * -along.x.sign()})"
   pen.fill_rect(0, 0, wall.width(), wall.height)
   pen.restore()
-  paint_edging(pen, wall)
+  paint_edging(pen, [wall.from, wall.to, wall.to + up, wall.from + up])
 }
 
-fn paint_edging(pen: Pen, wall: Wall) {
-  up = vec3(0.0, wall.height, 0.0)
-  outline = [wall.from, wall.to, wall.to + up, wall.from + up].map(flatten)
+fn paint_edging(pen: Pen, panel: [Vector]) {
+  outline = panel.map(flatten)
   trace_line(pen, outline)
   pen.close_path()
   stroke(pen, "#3a1d10", 3.4)
@@ -68,11 +71,72 @@ fn paint_quilting(pen: Pen, wall: Wall) {
 
 pub fn paint_inside(pen: Pen, trunk: PlacedTrunk) {
   trace_line(pen, corners(trunk).map(flatten))
-  pen.close_path()
   fill(pen, "#962642")
-  stroke(pen, "#3a1d10", 3.4)
-  stroke(pen, "#c9973f", 1.5)
+  paint_edging(pen, corners(trunk))
   for wall in walls(trunk) {
     if not wall.faces_audience() { on_wall(pen, wall, "#841e3b", () => paint_quilting(pen, wall)) }
   }
+}
+
+pub fn paint_outside(pen: Pen, trunk: PlacedTrunk) {
+  front = walls(trunk).filter(wall => wall.faces_audience() and trunk.front_raised > 0.0)
+  broadest = front.max_by(wall => wall.to.x - wall.from.x)
+  for wall in front {
+    on_wall(pen, Wall { ..wall, height: wall.height * trunk.front_raised }, leather, () => {
+      paint_straps(pen, wall)
+      if wall == broadest { paint_label(pen, wall, trunk.destination) }
+    })
+  }
+
+  if trunk.lid_gap is some(gap) { paint_lid(pen, trunk, gap) }
+}
+
+fn paint_straps(pen: Pen, wall: Wall) {
+  for x in [wall.width() * 0.18, wall.width() * 0.82] {
+    trace_line(pen, [vec2(x, 0.0), vec2(x, wall.height)])
+    stroke(pen, "#6b3d1e", 7.0)
+    pen.begin_path()
+    pen.round_rect(x - 5.0, 10, 10, 12, 2)
+    stroke(pen, gold, 2.0)
+  }
+}
+
+fn paint_label(pen: Pen, wall: Wall, destination: Str) {
+  size = min(wall.width(), 130.0) / 100.0
+  pen.save()
+  pen.translate(wall.width() / 2.0, wall.height / 2.0)
+  pen.rotate(-0.14)
+  pen.scale(size, size)
+  pen.begin_path()
+  pen.round_rect(-41, -19, 82, 38, 5)
+  stroke(pen, cream, 5.0)
+  fill(pen, cream)
+  stroke(pen, "#b3203f", 1.0)
+  write(pen, "PACKED IN", vec2(0.0, -11.0), 6.0, leather)
+  write(pen, destination.upper_ascii(), vec2(0.0, 1.0), 12.5, "#b3203f")
+  write(pen, "HANDLE WITH CARE", vec2(0.0, 12.5), 5.0, leather)
+  pen.restore()
+}
+
+fn paint_lid(pen: Pen, trunk: PlacedTrunk, gap: F64) {
+  lid = PlacedTrunk {
+    ..trunk,
+    size: vec3(trunk.size.x, lid_thickness, trunk.size.z),
+    spot: trunk.spot + vec3(0.0, trunk.size.y + gap, 0.0),
+  }
+
+  for wall in walls(lid) {
+    if wall.faces_audience() { on_wall(pen, wall, leather, () => paint_straps(pen, wall)) }
+  }
+
+  up = vec3(0.0, lid_thickness, 0.0)
+  top = corners(lid).map(corner => corner + up)
+  trace_line(pen, top.map(flatten))
+  fill(pen, "#27838a")
+  paint_edging(pen, top)
+
+  hook = flatten(lid.spot + up)
+  trace_line(pen, [hook, hook - vec2(0.0, 500.0)])
+  stroke(pen, "#c8a673", 1.4)
+  dot(pen, hook, 2.6, gold)
 }
