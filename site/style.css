@@ -42,6 +42,9 @@ main {
 }
 
 canvas { width: 100%; height: 100%; border-radius: 14px; box-shadow: 0 0 0 1px var(--line); }
+.stage-building { cursor: ew-resize; touch-action: none; }
+.stage-revealed { cursor: ew-resize; touch-action: pan-y; }
+.on-joint:not(.stage-revealed) { cursor: pointer; }
 
 /* The panel beside the stage */
 

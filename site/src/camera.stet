@@ -26,6 +26,11 @@ pub fn Camera.new(width: F64, height: F64, focus: F64) -> Camera {
   Camera { origin, scale }
 }
 
+// What a pixel shows, in centimeters right of and above the middle of the floor.
+pub fn Camera.spot_at(self, x: F64, y: F64) -> Point {
+  vec2(x - @origin.x, @origin.y - y) * (1.0 / @scale)
+}
+
 expect Camera(800.0, 500.0, 1.0) == Camera { origin: vec2(400.0, 430.0), scale: 2.0 }
 expect Camera(300.0, 240.0, 1.0) == Camera { origin: vec2(54.0, 210.0), scale: 1.0 }
 expect Camera(300.0, 240.0, 0.0).scale == 0.75

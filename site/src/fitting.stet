@@ -47,7 +47,7 @@ fn turning(from: Facing, rock: F64, to: Facing, progress: F64) -> Facing {
 
 pub fn stage(round: Round, motion: Motion) -> Scene {
   (puzzle, time) = (round.puzzle, motion.reveal_seconds)
-  shared = Facing { yaw: motion.viewing_yaw, tilt: puzzle.facing.tilt }
+  shared = Facing { yaw: motion.viewing_yaw + motion.turn, tilt: puzzle.facing.tilt }
   progress = ease(time, turn_starts, aligned)
   hers = turning(puzzle.facing, rock_at(motion.seconds), shared, progress)
   its = turning(puzzle.mannequin_facing, 0.0, shared, progress)

@@ -12,7 +12,7 @@ fn scene_at(puzzle: Puzzle, answer: Pose, seconds: F64) -> Scene {
 
   var motion = Motion(round)
   motion.begin_reveal(round)
-  motion.advance(round, seconds)
+  motion.advance(round, answer, seconds)
   Scene(round, motion)
 }
 

@@ -1,6 +1,6 @@
 // The state of the game, and the moves that change it.
-import extra/undo
 import router
+import extra/undo
 import ./motion { Motion }
 import ./fitting
 import ./rules/pose { Bend, Joint, Pose }
@@ -19,7 +19,11 @@ pub live has_verdict = @movement.has_verdict()
 
 fn new_seed() -> Int { Random.below(1_000_000) }
 
-pub fn advance(seconds: F64) { @movement.advance(@round, seconds) }
+pub fn advance(shown: Pose, seconds: F64) { @movement.advance(@round, shown, seconds) }
+
+pub fn turn(degrees: F64) { @movement.turn_by(@round, degrees) }
+
+pub fn stop_turning() { @movement.stop_turning() }
 
 pub fn start_building() { @round.start_building() }
 
@@ -46,7 +50,7 @@ pub fn close_lid() {
   @movement.begin_reveal(@round)
 }
 
-pub fn skip_reveal() { advance(fitting.finished) }
+pub fn skip_reveal() { advance(@round.answer, fitting.finished) }
 
 pub fn play_in(city: City) {
   @seed = new_seed()

@@ -1,12 +1,17 @@
 // The parts of the picture that move smoothly toward where the round says they should be.
 import ./fitting
+import ./rules/pose { Pose }
 import ./rules/posture { Posture }
 import ./rules/round { Round }
 
 const seconds_to_draw_curtain = 0.6
 
-// How quickly a limb closes on its position, in natural logs a second.
-const limb_speed = 16.0
+// In this many seconds, a limb or a turn covers half of the way that it has left to go.
+const half_life = 0.045
+
+// The mannequin can be turned this far for a better look, which is never enough to face as she
+// does.
+const widest_turn = 30.0
 
 pub type Motion {
   pub readonly seconds: F64 = 0.0,
@@ -14,22 +19,42 @@ pub type Motion {
   pub readonly curtain: F64,  // It's up at 0, and down at 1.
   pub readonly reveal_seconds: F64 = 0.0,
   pub readonly viewing_yaw: F64 = 0.0,
+  pub readonly turn: F64 = 0.0,  // How far the player has turned things.
+  turn_goal: F64 = 0.0,
 }
 
 pub fn Motion.new(round: Round) -> Motion {
   Motion { posture: Posture.of(round.answer), curtain: 0.0 }
 }
 
-pub fn Motion.advance(edit self, round: Round, seconds: F64) {
+pub fn Motion.advance(edit self, round: Round, shown: Pose, seconds: F64) {
   @seconds += seconds
   if round.phase == :revealed { @reveal_seconds += seconds }
-  @posture = @posture.toward(Posture.of(round.answer), 1.0 - (-limb_speed * seconds).exp())
+
+  closing = 1.0 - (-seconds / half_life).exp2()
+  @posture = @posture.toward(Posture.of(shown), closing)
+  @turn += (@turn_goal - @turn) * closing
 
   direction = if round.phase == :building { 1.0 } else { -1.0 }
   @curtain = (@curtain + direction * seconds / seconds_to_draw_curtain).clamp(0.0, 1.0)
 }
 
-pub fn Motion.begin_reveal(edit self, round: Round) { @viewing_yaw = fitting.best_viewing_yaw(round) }
+pub fn Motion.turn_by(edit self, round: Round, degrees: F64) {
+  if @has_verdict() {
+    @turn_goal += degrees
+  } else if round.phase == :building {
+    @turn_goal = (@turn_goal + degrees).clamp(-widest_turn, widest_turn)
+  }
+}
+
+// Until the verdict, the mannequin springs back when it's let go.
+pub fn Motion.stop_turning(edit self) {
+  if not @has_verdict() { @turn_goal = 0.0 }
+}
+
+pub fn Motion.begin_reveal(edit self, round: Round) {
+  @viewing_yaw = fitting.best_viewing_yaw(round)
+}
 
 pub fn Motion.has_verdict(self) -> Bool { @reveal_seconds >= fitting.finished }
 

@@ -2,9 +2,11 @@
 import math { tau }
 import vectors { vec3 }
 import ./camera { stand_offset }
+import ./grip
 import ./motion { Motion, ease }
 import ./fitting
-import ./rules/geometry { Facing, Vector }
+import ./rules/geometry { Facing, Point, Vector }
+import ./rules/pose { Joint, Pose }
 import ./rules/puzzle { Puzzle }
 import ./rules/round { Round }
 import ./rules/sight { widest_rock }
@@ -26,7 +28,7 @@ pub data PlacedTrunk {
   spot: Vector,  // The middle of its floor.
   yaw: F64,
   destination: Text,
-  lid_gap: F64? = none,  // How far the lid hangs above the trunk, if it's in sight.
+  lid_gap: F64? = none,     // How far the lid hangs above the trunk, if it's in sight.
   front_raised: F64 = 0.0,  // The walls that face the audience are off at 0, and on at 1.
 }
 
@@ -35,6 +37,9 @@ pub data Stand { spot: Vector, yaw: F64 }
 // `bones` are where the mannequin's would be, if this one joint were put right.
 pub data Correction { mistake: Mistake, bones: List<Bone> }
 
+// `stops` are the places that the active joint's limb can be pulled to.
+pub data Handles { active: Joint?, caption: Text, stops: List<Point> }
+
 pub data Scene {
   her: Figure,
   mannequin: Figure,
@@ -42,6 +47,7 @@ pub data Scene {
   stand: Stand,
   curtain: F64,
   focus: F64,
+  handles: Handles? = none,
   corrections: List<Correction> = [],
   confetti_seconds: F64 = 0.0,
 }
@@ -53,16 +59,31 @@ pub fn Scene.new(round: Round, motion: Motion) -> Scene {
 
   puzzle = round.puzzle
   hers = puzzle.facing.turned(rock_at(motion.seconds))
-  Scene.side_by_side(puzzle, motion, hers, puzzle.mannequin_facing)
+  its = puzzle.mannequin_facing.turned(motion.turn)
+  Scene.side_by_side(puzzle, motion, hers, its)
 }
 
-// She's in her trunk, facing as `hers` says, and the mannequin is on its stand, facing as `its` does.
+// `active` is the joint that's held or pointed at, and `shown` is the pose as it has been dragged.
+pub fn handles_for(round: Round, motion: Motion, shown: Pose, active: Joint?) -> Handles? {
+  if round.phase != :building { return none }
+  joint = active else return Handles { active, caption: "Tap a joint, or drag a limb", stops: [] }
+  stops = grip.stops(shown, round.puzzle.mannequin_facing.turned(motion.turn), joint)
+  Handles { active, caption: "{joint.label}: {shown.at(joint).label.lower_ascii()}", stops }
+}
+
+// She's in her trunk, facing as `hers` says, and the mannequin is on its stand, facing as `its`
+// does.
 pub fn Scene.side_by_side(puzzle: Puzzle, motion: Motion, hers: Facing, its: Facing) -> Scene {
   curtain = ease(motion.curtain, 0.0, 1.0)
   Scene {
     her: in_trunk(puzzle, hers),
     mannequin: Figure { body: Skeleton(motion.posture, its), at: stand_spot + stand_pole },
-    trunk: PlacedTrunk { size: puzzle.trunk().size(), spot: her_spot, yaw: hers.yaw, destination: puzzle.city.label },
+    trunk: PlacedTrunk {
+      size: puzzle.trunk().size(),
+      spot: her_spot,
+      yaw: hers.yaw,
+      destination: puzzle.city.label,
+    },
     stand: Stand { spot: stand_spot, yaw: its.yaw },
     curtain,
     focus: 2.0 * curtain - 1.0,

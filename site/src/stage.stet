@@ -1,8 +1,9 @@
 // The canvas.
 import browser
 import ./game
+import ./hand
 import ./paint/picture
-import ./scene { Scene }
+import ./scene { Scene, handles_for }
 
 // A hidden tab gets no frames, so the show waits for it.
 const longest_frame_ms = 250.0
@@ -12,7 +13,7 @@ fn animate(canvas: HTMLCanvasElement) {
   var last_frame = await Window.next_frame()
   loop {
     now = await Window.next_frame()
-    game.advance(min(now - last_frame, longest_frame_ms) / 1000.0)
+    game.advance(hand.shown_pose, min(now - last_frame, longest_frame_ms) / 1000.0)
     last_frame = now
     paint(canvas, pen)
   }
@@ -27,10 +28,23 @@ fn paint(canvas: HTMLCanvasElement, pen: CanvasRenderingContext2D) {
   if canvas.width != columns { canvas.width = columns }
   if canvas.height != rows { canvas.height = rows }
 
+  var staged = Scene(game.round, game.movement)
+  staged.handles = handles_for(game.round, game.movement, hand.shown_pose, hand.active_joint)
   pen.set_transform(density, 0, 0, density, 0, 0)
-  picture.paint(pen, Scene(game.round, game.movement), width, height)
+  picture.paint(pen, staged, width, height)
 }
 
 pub view Stage() {
-  <canvas role="img" aria-label="The stage" on.mount={await animate(element)}></canvas>
+  <canvas
+    role="img"
+    aria-label="The stage"
+    class="stage-{game.round.phase.name}"
+    class.on-joint={hand.active_joint is not none}
+    on.mount={await animate(element)}
+    on.pointerdown={hand.press(event)}
+    on.pointermove={hand.move(event)}
+    on.pointerup={hand.lift(event)}
+    on.pointercancel={hand.cancel(event)}
+    on.pointerleave={hand.leave()}
+  ></canvas>
 }

@@ -14,7 +14,9 @@ const raised_hem = -420.0
 pub fn paint(pen: Pen, lowered: F64) {
   if lowered <= 0.0 { return }
   hem = raised_hem + (lowered_hem - raised_hem) * lowered
-  for fold in 0..folds { paint_fold(pen, her_spot.x + F64(fold - folds / 2) * fold_width, hem) }
+  for fold in 0..folds {
+    paint_fold(pen, her_spot.x + F64(fold - folds / 2) * fold_width, hem)
+  }
 
   sign = vec2(her_spot.x, hem - 135.0)
   pen.begin_path()

@@ -10,22 +10,22 @@ import ./head
 
 pub type Costume = contortionist | mannequin
 
-table Material | lit: Str | plain: Str | shaded: Str {
-  satin | "#7df0dc" | "#25bfb1" | "#128089"
-  tights | "#fffaf0" | "#f0e2d4" | "#b9a0ac"
-  skin | "#ffd9b8" | "#efb48c" | "#c27d62"
-  gilt | "#ffe9a8" | "#f2c464" | "#b9822f"
-  beech | "#f9dfab" | "#dfb273" | "#a3713c"
-  walnut | "#c58d52" | "#9a6234" | "#633a1e"
+table Material | lit: Str  | plain: Str | shaded: Str {
+  satin        | "#7df0dc" | "#25bfb1"  | "#128089"
+  tights       | "#fffaf0" | "#f0e2d4"  | "#b9a0ac"
+  skin         | "#ffd9b8" | "#efb48c"  | "#c27d62"
+  gilt         | "#ffe9a8" | "#f2c464"  | "#b9822f"
+  beech        | "#f9dfab" | "#dfb273"  | "#a3713c"
+  walnut       | "#c58d52" | "#9a6234"  | "#633a1e"
 }
 
 table material(costume: Costume, part: Part) -> Material {
-  :mannequin | :neck or :waist => :walnut
-  :mannequin | _ => :beech
+  :mannequin     | :neck or :waist                     => :walnut
+  :mannequin     | _                                   => :beech
   :contortionist | :neck or :head or :forearm or :hand => :skin
-  :contortionist | :thigh or :shin => :tights
-  :contortionist | :foot => :gilt
-  :contortionist | _ => :satin
+  :contortionist | :thigh or :shin                     => :tights
+  :contortionist | :foot                               => :gilt
+  :contortionist | _                                   => :satin
 }
 
 const slice_length = 5.0
@@ -42,7 +42,9 @@ type Shape = outline(Slice) | flesh(Slice) | head(Bone) | sequin(Vector) | ball(
 data Layer { depth: F64, shape: Shape }
 
 fn bone_layers(bone: Bone) -> List<Layer> {
-  if bone.part == :head { return [Layer { depth: as_seen(bone.end()).z + 5.0, shape: :head(bone) }] }
+  if bone.part == :head {
+    return [Layer { depth: as_seen(bone.end()).z + 5.0, shape: :head(bone) }]
+  }
 
   count = (bone.part.reach.length() / slice_length).ceil()
   var layers = List<Layer>()

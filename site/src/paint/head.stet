@@ -31,7 +31,7 @@ data Coloring { face: Text, nose: Text, hair: Text }
 
 table coloring(costume: Costume) -> Coloring {
   :contortionist => Coloring { face: "#f8c9a4", nose: "#e6a07c", hair: "#d2561f" }
-  :mannequin => Coloring { face: "#efcd92", nose: "#b98449", hair: "#9a6234" }
+  :mannequin     => Coloring { face: "#efcd92", nose: "#b98449", hair: "#9a6234" }
 }
 
 pub fn paint(pen: Pen, head: Bone, costume: Costume) {
@@ -44,7 +44,10 @@ pub fn paint(pen: Pen, head: Bone, costume: Costume) {
   }
 
   center = flatten(head.end())
-  for knob in knobs { paint_mark(pen, head, Mark { ..knob, radius: knob.radius + 0.9, color: ink }) }
+  for knob in knobs {
+    paint_mark(pen, head, Mark { ..knob, radius: knob.radius + 0.9, color: ink })
+  }
+
   dot(pen, center, head.part.end_radius + 0.9, ink)
   for knob in knobs { paint_mark(pen, head, knob) }
   dot(pen, center, head.part.end_radius, colors.face)
@@ -67,7 +70,14 @@ fn paint_hair(pen: Pen, head: Bone, color: Str) {
   pen.begin_path()
   pen.arc(center.x, center.y, radius, heading - pi / 2.0, heading + pi / 2.0)
   pen.ellipse(
-    center.x, center.y, radius * crown.z.abs(), radius, heading, pi / 2.0, -pi / 2.0, crown.z < 0.0,
+    center.x,
+    center.y,
+    radius * crown.z.abs(),
+    radius,
+    heading,
+    pi / 2.0,
+    -pi / 2.0,
+    crown.z < 0.0,
   )
   fill(pen, color)
 }

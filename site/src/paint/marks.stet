@@ -8,9 +8,9 @@ import ./brush { Pen, dot, flatten, ink, stroke, trace_circle, trace_line, write
 
 // The list beside the stage uses these colors too.
 pub table color_of(kind: MistakeKind) -> Literal {
-  :swapped => "#8ec5ff"
-  :forgotten => "#ff8585"
-  :extra => "#c9f26b"
+  :swapped    => "#8ec5ff"
+  :forgotten  => "#ff8585"
+  :extra      => "#c9f26b"
   :wrong_bend => "#e5a3ff"
 }
 

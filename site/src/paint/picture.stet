@@ -6,6 +6,7 @@ import ./brush { Pen }
 import ./confetti
 import ./curtain
 import ./figure
+import ./handles
 import ./marks
 import ./theater
 import ./trunk
@@ -27,5 +28,6 @@ pub fn paint(pen: Pen, scene: Scene, width: F64, height: F64) {
   marks.paint_rings(pen, scene.mannequin, scene.corrections)
   curtain.paint(pen, scene.curtain)
   theater.paint_bulbs(pen)
+  if scene.handles is some(shown) { handles.paint(pen, scene.mannequin, shown) }
   confetti.paint(pen, scene.confetti_seconds)
 }

@@ -74,7 +74,9 @@ pub fn paint_inside(pen: Pen, trunk: PlacedTrunk) {
   fill(pen, "#962642")
   paint_edging(pen, corners(trunk))
   for wall in walls(trunk) {
-    if not wall.faces_audience() { on_wall(pen, wall, "#841e3b", () => paint_quilting(pen, wall)) }
+    if not wall.faces_audience() {
+      on_wall(pen, wall, "#841e3b", () => paint_quilting(pen, wall))
+    }
   }
 }
 

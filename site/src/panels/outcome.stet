@@ -4,15 +4,17 @@ import ../paint/marks { color_of }
 import ../rules/verdict { Mistake, Verdict }
 
 pub table headline(verdict: Verdict) -> Str {
-  :fits => "She fits!"
+  :fits     => "She fits!"
   :mirrored => "A mirror image!"
-  :jammed => "The lid won't shut"
+  :jammed   => "The lid won't shut"
 }
 
 pub view Suspense() {
   <h2 tabindex="-1" autofocus>"Will she fit?"</h2>
   <p class="billing">"A drum roll, please, as the two of them turn to face the same way…"</p>
-  <footer><button class="primary" on.click={game.skip_reveal()}>"Skip to the verdict"</button></footer>
+  <footer>
+    <button class="primary" on.click={game.skip_reveal()}>"Skip to the verdict"</button>
+  </footer>
 }
 
 pub view Outcome() {
@@ -31,6 +33,7 @@ pub view Outcome() {
     <ol class="mistakes">
       for index, mistake in @mistakes { <MistakeRow number={index + 1} mistake={mistake}/> }
     </ol>
+    <p class="muted">"Drag the stage to turn them both."</p>
   }
   <footer><button class="primary" on.click={game.play_again()}>"Try a new pose"</button></footer>
 }
@@ -40,6 +43,8 @@ view MistakeRow(number: Int, mistake: Mistake) {
     <span class="tag" style.background-color={color_of(mistake.kind)}>{number}</span>
     <strong>{mistake.joint.label}</strong>
     <em>{mistake.kind.label}</em>
-    <small>"Hers: {mistake.wanted.label.lower_ascii()}. Yours: {mistake.given.label.lower_ascii()}."</small>
+    <small>
+      "Hers: {mistake.wanted.label.lower_ascii()}. Yours: {mistake.given.label.lower_ascii()}."
+    </small>
   </li>
 }

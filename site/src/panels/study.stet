@@ -6,7 +6,9 @@ pub view Study() {
   live city = game.round.puzzle.city
   live is_peek = game.round.peeks > 0
 
-  <h2>if @is_peek { "One more look" } else { "Study her pose" }</h2>
+  <h2>
+    if @is_peek { "One more look" } else { "Study her pose" }
+  </h2>
   <p class="billing">{billing(@city)}</p>
   <p class="count"><strong>{@city.bends}</strong>" of her 7 joints are bent"</p>
   <p>

@@ -1,0 +1,95 @@
+// The mannequin is turned 55 degrees, so a centimeter to its left is drawn 0.57 right and 0.18 up,
+// and a centimeter forward is drawn 0.82 right and 0.13 down. The base of its spine is at (96, 97).
+import test_tabs { BrowserTab, css, wait }
+import ./playing { build, color, heading, is_wood, open_game, pixel, positions }
+
+with test_tabs
+
+const left_knee = (101.0, 56.0)
+const right_thigh = (90.0, 72.0)
+const right_knee_held_out = (68.0, 84.0)
+const right_knee_held_forward = (122.0, 96.0)
+
+fn point(tab: BrowserTab, spot: (F64, F64)) {
+  (x, y) = pixel(tab, spot.0, spot.1)
+  tab.point_at(css("canvas"), x, y)
+}
+
+fn tap(tab: BrowserTab, spot: (F64, F64)) {
+  point(tab, spot)
+  tab.pointer_down()
+  tab.pointer_up()
+}
+
+fn ready_to_build() -> BrowserTab {
+  tab = open_game()
+  build(tab, [])
+  tab
+}
+
+test "the first tap on the mannequin drops the curtain, and more click a joint round" {
+  tab = open_game()
+  tap(tab, left_knee)
+  expect positions(tab) == "-, -, -, -, -, -, -"
+  for expected in ["Half bent", "Folded", "-"] {
+    tap(tab, left_knee)
+    expect positions(tab) == "-, -, -, -, -, {expected}, -"
+  }
+}
+
+test "a dragged limb follows the pointer, and the whole drag is one step to undo" {
+  tab = ready_to_build()
+  point(tab, right_thigh)
+  tab.pointer_down()
+  point(tab, right_knee_held_out)
+  wait(600ms)
+  expect is_wood(color(tab, 55.0, 80.0))
+  point(tab, right_knee_held_forward)
+  tab.pointer_up()
+  expect positions(tab) == "-, -, -, -, Forward, -, -"
+  tab.click("Undo")
+  expect positions(tab) == "-, -, -, -, -, -, -"
+}
+
+test "an interrupted touch changes nothing, and nor does a second finger" {
+  tab = ready_to_build()
+  (from, to) = (pixel(tab, 90.0, 72.0), pixel(tab, 68.0, 84.0))
+  tab.finger_down(css("canvas"), from.0, from.1)
+  tab.finger_move(css("canvas"), to.0, to.1)
+  tab.finger_down(css("canvas"), from.0, from.1, finger: 2)
+  tab.finger_up(finger: 2)
+  tab.cancel_touch()
+  expect positions(tab) == "-, -, -, -, -, -, -"
+
+  tab.finger_down(css("canvas"), from.0, from.1)
+  tab.finger_move(css("canvas"), to.0, to.1)
+  tab.finger_up()
+  expect positions(tab) == "-, -, -, -, Out, -, -"
+}
+
+test "a peek in the middle of a drag drops the limb" {
+  tab = ready_to_build()
+  point(tab, right_thigh)
+  tab.pointer_down()
+  point(tab, right_knee_held_out)
+  tab.press_in("Peek (1 free)", "enter")
+  expect heading(tab) == "One more look"
+  tab.press_in("Back to the mannequin", "enter")
+  tab.pointer_up()
+  expect positions(tab) == "-, -, -, -, -, -, -"
+}
+
+test "dragging the stage turns the mannequin, which springs back" {
+  tab = ready_to_build()
+
+  // This is its right hand.
+  expect is_wood(color(tab, 57.5, 106.0))
+  point(tab, (150.0, 30.0))
+  tab.pointer_down()
+  point(tab, (190.0, 30.0))
+  wait(600ms)
+  expect not is_wood(color(tab, 57.5, 106.0))
+  tab.pointer_up()
+  wait(600ms)
+  expect is_wood(color(tab, 57.5, 106.0))
+}

@@ -1,0 +1,46 @@
+import extra/space
+import ./rules/sight { glances }
+import ./rules/tour { City }
+
+// Her hips don't bend with any joint, so they show which way a figure faces.
+fn front(figure: Figure) -> Vector {
+  figure.body.bone(:pelvis, :left).turn.rotate(vec3(0.0, 0.0, 1.0))
+}
+
+fn degrees_between(a: Vector, b: Vector) -> F64 { space.angle_between(a, b).to_degrees() }
+
+// Every frame of one whole rock.
+fn frames(round: Round, take motion: Motion) -> List<Scene> {
+  var scenes = List<Scene>()
+  for _ in 0..300 {
+    motion.advance(round, round.answer, 1.0 / 60.0)
+    scenes.push(Scene(round, motion))
+  }
+
+  scenes
+}
+
+test "her turn is small, and passes every angle at which her joints were checked" {
+  for city in City.all {
+    round = Round(Puzzle.deal(city, 2))
+    fronts = frames(round, Motion(round)).map(it => front(it.her))
+    for rock in glances {
+      checked = round.puzzle.facing.turned(rock).rotation().rotate(vec3(0.0, 0.0, 1.0))
+      expect fronts.any(it => degrees_between(it, checked) < 0.5)
+      expect fronts.all(it => degrees_between(it, checked) < 45.0)
+    }
+  }
+}
+
+test "the mannequin never faces her way, however hard it's turned" {
+  for city in City.all {
+    for (seed, pull) in [(1, -900.0), (1, 900.0), (2, -900.0), (2, 900.0)] {
+      var round = Round(Puzzle.deal(city, seed))
+      round.start_building()
+      var motion = Motion(round)
+      motion.turn_by(round, pull)
+      expect frames(round, motion)
+        .all(it => degrees_between(front(it.her), front(it.mannequin)) > 35.0)
+    }
+  }
+}
