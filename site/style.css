@@ -130,3 +130,32 @@ canvas { width: 100%; height: 100%; border-radius: 14px; box-shadow: 0 0 0 1px v
 .mistakes strong { color: var(--cream); }
 .mistakes em { font-size: 0.85rem; font-style: normal; font-weight: 700; }
 .mistakes small { grid-column: span 2; color: var(--faint); }
+
+/* The tour */
+
+.total { margin-inline-end: 0.6rem; font: 700 1.05rem var(--font-heading); white-space: nowrap; }
+.itinerary { display: grid; grid-template-columns: repeat(8, 1fr); gap: 0.4rem; }
+
+.itinerary button {
+  display: flex;
+  flex-wrap: wrap;
+  align-items: center;
+  justify-content: center;
+  gap: 0 0.5rem;
+  padding: 0.45rem 0.3rem;
+  border: 1px dashed var(--line);
+  border-radius: 8px;
+  color: var(--faint);
+  font: 700 0.95rem var(--font-heading);
+  white-space: nowrap;
+}
+
+.itinerary .packed { border-style: solid; background: var(--panel); color: var(--cream); }
+.itinerary button[aria-current="true"] { border: 1px solid var(--gold); background: #6d1730; color: var(--cream); }
+
+.stars, .stars > span { display: inline-flex; color: #8576b0; }
+.stars svg { width: 0.85em; height: 0.85em; }
+.stars .won svg { color: var(--gold); fill: var(--gold); }
+
+.award { display: grid; justify-items: center; gap: 0.6rem; margin-top: auto; padding-block: 0.5rem; }
+.award .stars { gap: 0.4rem; font-size: 4.5rem; }

@@ -1,12 +1,18 @@
 import ./game
 import ./panels/build { Build }
+import ./panels/itinerary { Itinerary }
 import ./panels/outcome { Outcome, Suspense }
 import ./panels/study { Study }
+import ./rules/progress { most_stars }
 import ./stage { Stage }
 
 view Page() {
   <div class="show dark">
-    <header><h1>"Pack the Contortionist"</h1></header>
+    <header>
+      <h1>"Pack the Contortionist"</h1>
+      <p class="total">"{game.progress.total()} of {most_stars} stars"</p>
+    </header>
+    <Itinerary/>
     <main>
       <Stage/>
       <section class="panel">

@@ -1,21 +1,39 @@
 // The state of the game, and the moves that change it.
 import router
+import storage
 import extra/undo
 import ./motion { Motion }
 import ./fitting
 import ./rules/pose { Bend, Joint, Pose }
+import ./rules/progress { Progress }
 import ./rules/puzzle { Puzzle }
 import ./rules/round { Round }
 import ./rules/tour { City }
 
+live saved = storage.slot("tour", Progress())
+
+// Stars are saved as soon as they're won. Until the verdict, the page shows the tour as it was.
+var before_reveal: Progress? = none
+
+pub live progress = if @before_reveal is some(before) and not @has_verdict {
+  before
+} else {
+  @saved.value
+}
+
 // An address such as /?city=prague&pose=12 always opens on the same pose.
 var seed = (router.query("pose") else "").to_int() else new_seed()
-pub var round = Round(Puzzle.deal(City.from_name(router.query("city") else "") else :paris, @seed))
+pub var round = Round(Puzzle.deal(opening_city(), @seed))
 pub var movement = Motion(@round)
 var history = undo.History<Pose>.new()
 
 pub live can_undo = @history.can_undo()
 pub live has_verdict = @movement.has_verdict()
+
+fn opening_city() -> City {
+  if City.from_name(router.query("city") else "") is some(named) { return named }
+  @saved.value.first_unplayed() else :paris
+}
 
 fn new_seed() -> Int { Random.below(1_000_000) }
 
@@ -48,18 +66,28 @@ pub fn close_lid() {
   if @round.phase != :building { return }
   @round.close_lid()
   @movement.begin_reveal(@round)
+
+  @before_reveal = @saved.value
+  (city, stars) = (@round.puzzle.city, @round.stars_won())
+  if stars > 0 { @saved.change(it => it.record(city, stars)) }
 }
 
 pub fn skip_reveal() { advance(@round.answer, fitting.finished) }
 
-pub fn play_in(city: City) {
+fn play_in(city: City) {
   @seed = new_seed()
   @round = Round(Puzzle.deal(city, @seed))
   @movement = Motion(@round)
   @history.clear()
+  @before_reveal = none
 
   // The address may name the pose that has just been left.
   if router.query("pose") is not none { router.replace("/") }
 }
 
 pub fn play_again() { play_in(@round.puzzle.city) }
+
+// Choosing the city that she's already in doesn't throw away a round that's under way.
+pub fn travel_to(city: City) {
+  if city != @round.puzzle.city or @has_verdict { play_in(city) }
+}

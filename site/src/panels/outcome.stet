@@ -2,8 +2,9 @@
 import ../game
 import ../paint/marks { color_of }
 import ../rules/verdict { Mistake, Verdict }
+import ./success { Success }
 
-pub table headline(verdict: Verdict) -> Str {
+table headline(verdict: Verdict) -> Str {
   :fits     => "She fits!"
   :mirrored => "A mirror image!"
   :jammed   => "The lid won't shut"
@@ -29,12 +30,14 @@ pub view Outcome() {
       :jammed => "{@mistakes.size.with_noun("joint is", "joints are")} wrong. Each dotted line puts one joint right."
     }
   </p>
-  if not @mistakes.is_empty() {
-    <ol class="mistakes">
-      for index, mistake in @mistakes { <MistakeRow number={index + 1} mistake={mistake}/> }
-    </ol>
-    <p class="muted">"Drag the stage to turn them both."</p>
-  }
+  if @verdict == :fits { <Success/> } else { <Review mistakes={@mistakes}/> }
+}
+
+view Review(mistakes: [Mistake]) {
+  <ol class="mistakes">
+    for index, mistake in mistakes { <MistakeRow number={index + 1} mistake={mistake}/> }
+  </ol>
+  <p class="muted">"Drag the stage to turn them both."</p>
   <footer><button class="primary" on.click={game.play_again()}>"Try a new pose"</button></footer>
 }
 

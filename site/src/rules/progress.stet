@@ -3,8 +3,10 @@ import json { Json }
 import ./round { Stars }
 import ./tour { City }
 
+pub const most_stars = 3 * City.all.size
+
 pub type Progress { stars_by_city: Map<Text, Stars> = Map() }
-Progress is Json
+pub Progress is Json
 
 pub fn Progress.new() -> Progress { Progress {} }
 

@@ -1,0 +1,72 @@
+import test_tabs { BrowserTab, css, wait }
+import ./playing { build, heading, open_game, positions, right_answer, submit }
+
+with test_tabs
+
+fn current_city(tab: BrowserTab) -> Text { tab.name_of(css(".itinerary [aria-current=true]")) }
+
+test "a win earns its stars, and the tour moves on" {
+  tab = open_game()
+  submit(tab, right_answer)
+  expect tab.count(css(".award .won")) == 3 and tab.is_visible("Without a single peek")
+  expect tab.is_visible("3 of 24 stars") and current_city(tab) == "Paris, 3 of 3 stars"
+  tab.click("On to Vienna")
+  expect current_city(tab) == "Vienna, 0 of 3 stars" and heading(tab) == "Study her pose"
+  expect tab.is_visible("3 of 24 stars")
+}
+
+test "the stars don't give the verdict away, and a reload during the reveal keeps them" {
+  tab = open_game()
+  build(tab, right_answer)
+  tab.click("Close the lid")
+  wait(500ms)
+  expect tab.is_visible("0 of 24 stars")
+  tab.visit("/")
+  expect tab.is_visible("3 of 24 stars") and current_city(tab) == "Vienna, 0 of 3 stars"
+}
+
+test "a peek that says it costs a star does" {
+  tab = open_game()
+  build(tab, right_answer)
+  for label in ["Peek (1 free)", "Peek (costs a star)"] {
+    tab.click(label)
+    tab.click("Back to the mannequin")
+  }
+
+  tab.click("Close the lid")
+  tab.click("Skip to the verdict")
+  expect tab.count(css(".award .won")) == 2 and tab.is_visible("With 2 peeks")
+  expect tab.is_visible("2 of 24 stars")
+}
+
+test "a wrong answer earns nothing" {
+  tab = open_game()
+  submit(tab, ["Spine: Back"])
+  expect tab.is_visible("0 of 24 stars") and tab.is_visible("Try a new pose")
+}
+
+test "choosing the same city keeps the round, and choosing another starts afresh" {
+  tab = open_game()
+  build(tab, ["Spine: Back"])
+  tab.click("Paris, 0 of 3 stars")
+  expect positions(tab) == "Back, -, -, -, -, -, -"
+  tab.click("Istanbul, 0 of 3 stars")
+  expect tab.texts(css(".count strong")) == ["6"]
+}
+
+test "the last city to be packed completes the tour, counting stars won in another tab" {
+  tab = open_game()
+  others = `"vienna":1,"prague":2,"venice":3,"istanbul":1,"cairo":2,"kyoto":3,"new_york":1`
+  tab.store(:local, "tour", `{"stars_by_city":{` + others + `}}`)
+  submit(tab, right_answer)
+  expect tab.is_visible("The tour is complete, with 16 of 24 stars. Take a bow!")
+}
+
+test "a mangled address or save opens in Paris" {
+  tab = open_game()
+  tab.store(:local, "tour", `{"stars_by_city":{"paris":99}}`)
+  tab.visit("/?city=atlantis&pose=-9999999999999999999999")
+  expect current_city(tab) == "Paris, 0 of 3 stars" and heading(tab) == "Study her pose"
+  tab.visit("/?pose=-9223372036854775807")
+  expect heading(tab) == "Study her pose"
+}
