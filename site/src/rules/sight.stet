@@ -17,7 +17,11 @@ pub const glances = [-20.0, -10.0, 0.0, 10.0, 20.0]
 const fewest_clear_glances = 2
 
 // Two positions of a joint can be told apart if they're drawn this many centimeters apart.
-const smallest_difference = 14.0
+// The spine needs more, since its bend is spread along a curve and makes no corner.
+table smallest_difference(kind: JointKind) -> F64 {
+  :spine                  => 26.0
+  :elbow or :hip or :knee => 14.0
+}
 
 // The result's x and y say where a point is drawn, and its z grows toward the audience.
 pub fn as_seen(point: Vector) -> Vector {
@@ -74,7 +78,7 @@ fn is_unmistakable(pose: Pose, facing: Facing, joint: Joint) -> Bool {
   shown = tip(pose, facing, joint)
   others = joint.bends().filter(bend => bend != pose.at(joint))
   others.all(bend => {
-    (tip(pose.bent(joint, bend), facing, joint) - shown).length() >= smallest_difference
+    (tip(pose.bent(joint, bend), facing, joint) - shown).length() >= smallest_difference(joint.kind)
   })
 }
 

@@ -29,3 +29,9 @@ test "a joint in plain view isn't clear if another position would look the same"
   expect is_uncovered(Skeleton.posed(akimbo, side_on), :right_elbow)
   expect not is_clear(akimbo, side_on, :right_elbow)
 }
+
+test "a lean toward the audience is too slight to read" {
+  leaning = pose_of([(:spine, :left)])
+  expect not is_clear(leaning, Facing { yaw: -70.0, tilt: -90.0 }, :spine)
+  expect is_clear(leaning, Facing {}, :spine)
+}
