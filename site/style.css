@@ -133,7 +133,7 @@ canvas { width: 100%; height: 100%; border-radius: 14px; box-shadow: 0 0 0 1px v
 
 /* The tour */
 
-.total { margin-inline-end: 0.6rem; font: 700 1.05rem var(--font-heading); white-space: nowrap; }
+.total { margin: 0 0.6rem; font: 700 1.05rem var(--font-heading); white-space: nowrap; }
 .itinerary { display: grid; grid-template-columns: repeat(8, 1fr); gap: 0.4rem; }
 
 .itinerary button {
@@ -159,3 +159,10 @@ canvas { width: 100%; height: 100%; border-radius: 14px; box-shadow: 0 0 0 1px v
 
 .award { display: grid; justify-items: center; gap: 0.6rem; margin-top: auto; padding-block: 0.5rem; }
 .award .stars { gap: 0.4rem; font-size: 4.5rem; }
+
+/* The instructions */
+
+dialog.help { width: 50rem; max-width: calc(100vw - 2rem); background: var(--panel); color: var(--cream); }
+.help h2 { color: var(--gold); font: 700 1.7rem var(--font-heading); outline: none; }
+.help ol { display: grid; gap: 0.9rem; padding-inline-start: 1.2rem; }
+.help .columns { margin-block: 1rem; }

@@ -1,5 +1,8 @@
+import widgets/tooltips
 import ./game
+import ./keyboard
 import ./panels/build { Build }
+import ./panels/help { Help }
 import ./panels/itinerary { Itinerary }
 import ./panels/outcome { Outcome, Suspense }
 import ./panels/study { Study }
@@ -7,10 +10,11 @@ import ./rules/progress { most_stars }
 import ./stage { Stage }
 
 view Page() {
-  <div class="show dark">
+  <div class="show dark" on.keydown={keyboard.press(event)}>
     <header>
       <h1>"Pack the Contortionist"</h1>
       <p class="total">"{game.progress.total()} of {most_stars} stars"</p>
+      <Help/>
     </header>
     <Itinerary/>
     <main>
@@ -23,5 +27,6 @@ view Page() {
         }
       </section>
     </main>
+    <tooltips.Tooltips/>
   </div>
 }

@@ -49,6 +49,8 @@ pub fn peek() { @round.peek() }
 
 pub fn bend(joint: Joint, position: Bend) { change_answer(@round.answer.bent(joint, position)) }
 
+pub fn click(joint: Joint) { bend(joint, @round.answer.next_bend(joint)) }
+
 pub fn straighten() { change_answer(Pose.straight()) }
 
 fn change_answer(answer: Pose) {

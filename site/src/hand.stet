@@ -67,7 +67,7 @@ pub fn lift(event: PointerEvent) {
   if @pointer_id != event.id { return }
   if @phase == :studying and locate(event) is (_, some(_)) { game.start_building() }
   if @held is some(held) {
-    game.bend(held.joint, held.bend else game.round.answer.next_bend(held.joint))
+    if held.bend is some(bend) { game.bend(held.joint, bend) } else { game.click(held.joint) }
   }
 
   let_go()

@@ -1,0 +1,46 @@
+import test_tabs { role, wait }
+import ./playing { color, heading, is_wood, open_game, positions, submit }
+
+with test_tabs
+
+test "a whole round can be played from the keyboard" {
+  tab = open_game()
+  for key in ["1", "enter", "1", "1", "2", "5", "5", "7", "ctrl+z"] { tab.press(key) }
+  expect positions(tab) == "Back, To head, -, -, Out, -, -"
+  tab.press_in("Close the lid", "enter")
+
+  // These come too late to change the answer.
+  for key in ["1", "ctrl+z", "p"] { tab.press(key) }
+  tab.press_in("Skip to the verdict", "enter")
+  expect heading(tab) == "She fits!"
+}
+
+test "holding P down only peeks once" {
+  tab = open_game()
+  tab.press("p")
+  tab.key_down("p")
+  for _ in 0..5 { tab.key_repeat("p") }
+  tab.key_up("p")
+  tab.press("p")
+  expect tab.is_visible("Peek (costs a star)")
+}
+
+test "after the verdict, the figures can be turned right round" {
+  tab = open_game()
+  submit(tab, ["Spine: Back", "Left elbow: To head", "Right hip: Out", "Left knee: Half bent"])
+
+  // At 30 degrees, the right shin is drawn at (39, 85). Half a turn takes it to (153, 100).
+  expect is_wood(color(tab, 39.0, 85.0))
+  for _ in 0..9 { tab.press("d") }
+  wait(600ms)
+  expect is_wood(color(tab, 153.0, 100.0)) and not is_wood(color(tab, 39.0, 85.0))
+}
+
+test "keys don't reach the game while the instructions are open" {
+  tab = open_game()
+  tab.click("How to play")
+  expect tab.has_text(role(:dialog), "Bend the left elbow")
+  tab.press("p")
+  tab.click("On with the show")
+  expect heading(tab) == "Study her pose"
+}

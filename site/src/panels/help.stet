@@ -1,0 +1,46 @@
+// The instructions, behind a button.
+import icons { Icon }
+import widgets/dialog
+import widgets/shortcuts
+import ../keyboard
+
+pub view Help() {
+  var is_open = false
+
+  <button
+    class="ghost icon"
+    aria-label="How to play"
+    data-tip="How to play"
+    on.click={@is_open = true}
+  >
+    <Icon name={icons.circle_question_mark}/>
+  </button>
+  if @is_open {
+    <dialog.Dialog class="help" aria-label="Instructions" on.close={@is_open = false}>
+      <h2 tabindex="-1" autofocus>"How to play"</h2>
+      <div class="columns">
+        <ol>
+          <li>
+            <strong>"Study her"</strong>
+            " for as long as you like. Her gold studs run down her front."
+          </li>
+          <li>
+            <strong>"Bend the mannequin"</strong>
+            " from memory. Tap a joint, drag a limb to one of its dots, or use the buttons. "
+            "Drag the stage to turn the mannequin a little."
+          </li>
+          <li>
+            <strong>"Close the lid."</strong>
+            " She only fits if every joint matches, and a mirror image won't do."
+          </li>
+          <li>
+            <strong>"Collect the stars."</strong>
+            " A fit earns three. Each peek past the free ones costs a star, but never the last."
+          </li>
+        </ol>
+        <shortcuts.Sheet class="wide-only" commands={keyboard.commands}/>
+      </div>
+      <button class="primary" on.click={@is_open = false}>"On with the show"</button>
+    </dialog.Dialog>
+  }
+}
