@@ -166,3 +166,6 @@ dialog.help { width: 50rem; max-width: calc(100vw - 2rem); background: var(--pan
 .help h2 { color: var(--gold); font: 700 1.7rem var(--font-heading); outline: none; }
 .help ol { display: grid; gap: 0.9rem; padding-inline-start: 1.2rem; }
 .help .columns { margin-block: 1rem; }
+
+/* Toasts keep clear of the main button. */
+.toasts { --toasts-inset: 4rem 1rem auto auto; }

@@ -1,3 +1,4 @@
+import widgets/toasts
 import widgets/tooltips
 import ./game
 import ./keyboard
@@ -5,6 +6,7 @@ import ./panels/build { Build }
 import ./panels/help { Help }
 import ./panels/itinerary { Itinerary }
 import ./panels/outcome { Outcome, Suspense }
+import ./panels/share { Share }
 import ./panels/study { Study }
 import ./rules/progress { most_stars }
 import ./stage { Stage }
@@ -14,6 +16,7 @@ view Page() {
     <header>
       <h1>"Pack the Contortionist"</h1>
       <p class="total">"{game.progress.total()} of {most_stars} stars"</p>
+      <Share/>
       <Help/>
     </header>
     <Itinerary/>
@@ -27,6 +30,7 @@ view Page() {
         }
       </section>
     </main>
+    <toasts.ToastList/>
     <tooltips.Tooltips/>
   </div>
 }

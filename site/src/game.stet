@@ -27,6 +27,7 @@ pub var round = Round(Puzzle.deal(opening_city(), @seed))
 pub var movement = Motion(@round)
 var history = undo.History<Pose>.new()
 
+pub live address = "/?city={@round.puzzle.city.name}&pose={@seed}"
 pub live can_undo = @history.can_undo()
 pub live has_verdict = @movement.has_verdict()
 

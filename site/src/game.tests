@@ -70,3 +70,17 @@ test "a mangled address or save opens in Paris" {
   tab.visit("/?pose=-9223372036854775807")
   expect heading(tab) == "Study her pose"
 }
+
+test "a copied link shows a friend the same pose" {
+  tab = open_game()
+  tab.click("Kyoto, 0 of 3 stars")
+  tab.click("Copy a link to this pose")
+  query = (tab.copied() else "").cut('?').1 else panic("the link should name the pose")
+  submit(tab, ["Left knee: Folded"])
+
+  friend = open_game("/?{query}")
+  submit(friend, ["Left knee: Folded"])
+  expect current_city(friend) == "Kyoto, 0 of 3 stars"
+  expect friend.count(css(".mistakes li")) >= 3
+  expect friend.texts(css(".mistakes li")) == tab.texts(css(".mistakes li"))
+}
