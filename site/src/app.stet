@@ -1,5 +1,6 @@
 import widgets/toasts
 import widgets/tooltips
+import ./band { SoundSwitch }
 import ./game
 import ./keyboard
 import ./panels/build { Build }
@@ -16,6 +17,7 @@ view Page() {
     <header>
       <h1>"Pack the Contortionist"</h1>
       <p class="total">"{game.progress.total()} of {most_stars} stars"</p>
+      <SoundSwitch/>
       <Share/>
       <Help/>
     </header>
