@@ -30,6 +30,7 @@ body { background: var(--night); }
 }
 
 .show > header { display: flex; align-items: center; gap: 0.4rem; }
+.show > header [aria-pressed]:not(:hover) { background: none; }
 
 h1 { margin-inline-end: auto; color: var(--gold); font-size: clamp(1.1rem, 4.6vw, 2rem); }
 
@@ -60,6 +61,7 @@ canvas { width: 100%; height: 100%; border-radius: 14px; box-shadow: 0 0 0 1px v
   font-size: 0.95rem;
 }
 
+.panel p, .panel h2, h1 { margin-block: 0; }
 .panel h2 { font: 700 1.7rem/1.15 var(--font-heading); outline: none; }
 .panel footer { display: grid; gap: 0.5rem; margin-top: auto; }
 .panel .primary { min-height: 2.9rem; font-size: 1.05rem; font-weight: 700; }
@@ -71,7 +73,6 @@ canvas { width: 100%; height: 100%; border-radius: 14px; box-shadow: 0 0 0 1px v
   display: flex;
   align-items: center;
   gap: 0.7rem;
-  margin-block: 0.3rem;
   padding-block: 0.7rem;
   border-block: 1px solid var(--line);
   font-size: 1.05rem;
@@ -88,7 +89,7 @@ canvas { width: 100%; height: 100%; border-radius: 14px; box-shadow: 0 0 0 1px v
 .joint button {
   flex: auto;
   justify-content: center;
-  min-height: 2.1rem;
+  min-height: clamp(1.8rem, 4.6vh, 2.4rem);
   padding: 0 0.2rem;
   border-radius: 7px;
   color: var(--faint);
@@ -164,8 +165,34 @@ canvas { width: 100%; height: 100%; border-radius: 14px; box-shadow: 0 0 0 1px v
 
 dialog.help { width: 50rem; max-width: calc(100vw - 2rem); background: var(--panel); color: var(--cream); }
 .help h2 { color: var(--gold); font: 700 1.7rem var(--font-heading); outline: none; }
-.help ol { display: grid; gap: 0.9rem; padding-inline-start: 1.2rem; }
+.help ol { display: grid; align-content: start; gap: 0.9rem; padding-inline-start: 1.2rem; }
 .help .columns { margin-block: 1rem; }
 
 /* Toasts keep clear of the main button. */
 .toasts { --toasts-inset: 4rem 1rem auto auto; }
+
+/* On a phone, the stage stays in view while the controls scroll under it. */
+
+@media (max-width: 52rem), (max-height: 30rem) {
+  .show { height: auto; min-height: 100dvh; max-height: none; gap: 0.5rem; padding: 0.5rem; }
+  .show > header { gap: 0; }
+  .total { display: none; }
+  .itinerary { gap: 0.25rem; }
+  .itinerary button { flex-direction: column; padding: 0.2rem; font-size: 0.8rem; }
+  main { grid-template-columns: minmax(0, 1fr) 21rem; align-items: start; gap: 0.5rem; }
+  canvas { position: sticky; top: 0; z-index: 1; height: 90svh; }
+  .panel { gap: 0.4rem; padding: 0.7rem; overflow: visible; }
+  .panel h2 { font-size: 1.3rem; }
+  .billing { font-size: 1.05rem; }
+  .count { padding-block: 0.3rem; }
+  .count strong { font-size: 1.8rem; }
+  .joint button { padding: 0; font-size: min(0.85rem, 3.5vw); }
+  .panel footer { position: sticky; bottom: 0; padding-block: 0.4rem; background: var(--panel); }
+  .panel .joints + footer { position: static; }
+}
+
+@media (max-width: 52rem) and (orientation: portrait) {
+  .itinerary { grid-template-columns: repeat(4, 1fr); }
+  main { grid-template: auto 1fr / minmax(0, 1fr); align-items: stretch; }
+  canvas { height: min(95vw, 44svh); }
+}

@@ -1,5 +1,5 @@
 import test_tabs { css, role, wait }
-import ./playing { build, can_see_her, color, is_wood, open_game, positions }
+import ./playing { build, can_see_her, color, heading, is_wood, open_game, positions, right_answer }
 
 with test_tabs
 
@@ -38,4 +38,36 @@ test "Undo takes back a bend or a reset, and skips a press that changed nothing"
   expect positions(tab) == "Left, -, -, -, -, -, -"
   tab.click("Undo")
   expect tab.is_disabled("Undo") and tab.is_disabled("Reset")
+}
+
+test "a screen reader is told her pose, but only while the curtain is up" {
+  tab = open_game()
+  expect tab.name_of(css("canvas"))
+    == "The contortionist in her trunk. Spine: back. Left elbow: to head. Right hip: out."
+  build(tab, [])
+  expect not tab.name_of(css("canvas")).contains("Spine")
+}
+
+test "with reduced motion, the verdict comes at once" {
+  tab = open_game()
+  tab.set_reduced_motion(true)
+  build(tab, right_answer)
+  tab.click("Close the lid")
+  expect heading(tab) == "She fits!" and tab.is_visible("3 of 24 stars")
+}
+
+test "every position of every joint has a button, and they all fit a small phone" {
+  tab = open_game()
+  tab.resize(320, 640)
+  build(tab, [])
+  expect tab.count(css(".joint button")) == 5 + 2 * (4 + 4 + 3)
+  expect not tab.overflows_horizontally(css("html"))
+  expect not tab.overflows_horizontally(css(".joints"))
+}
+
+test "random play doesn't break the page" {
+  set_time_limit(180s)
+  tab = open_game()
+  tab.set_frame_rate(1)
+  tab.run_random_steps(40)
 }

@@ -73,6 +73,9 @@ pub fn close_lid() {
   @before_reveal = @saved.value
   (city, stars) = (@round.puzzle.city, @round.stars_won())
   if stars > 0 { @saved.change(it => it.record(city, stars)) }
+
+  // This goes straight past both the reveal and its confetti.
+  if Window.matches_media("(prefers-reduced-motion: reduce)") { advance(@round.answer, 60.0) }
 }
 
 pub fn skip_reveal() { advance(@round.answer, fitting.finished) }

@@ -68,7 +68,7 @@ pub fn handles_for(round: Round, motion: Motion, shown: Pose, active: Joint?) ->
   if round.phase != :building { return none }
   joint = active else return Handles { active, caption: "Tap a joint, or drag a limb", stops: [] }
   stops = grip.stops(shown, round.puzzle.mannequin_facing.turned(motion.turn), joint)
-  Handles { active, caption: "{joint.label}: {shown.at(joint).label.lower_ascii()}", stops }
+  Handles { active, caption: shown.describe(joint), stops }
 }
 
 // She's in her trunk, facing as `hers` says, and the mannequin is on its stand, facing as `its`

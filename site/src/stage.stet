@@ -3,6 +3,7 @@ import browser
 import ./game
 import ./hand
 import ./paint/picture
+import ./rules/pose { Joint }
 import ./scene { Scene, handles_for }
 
 // A hidden tab gets no frames, so the show waits for it.
@@ -34,10 +35,23 @@ fn paint(canvas: HTMLCanvasElement, pen: CanvasRenderingContext2D) {
   picture.paint(pen, staged, width, height)
 }
 
+// Someone who can't see the stage is told her pose, and can play it as a game of memory.
+fn description() -> Text {
+  match game.round.phase {
+    :studying => {
+      target = game.round.puzzle.target
+      bent = Joint.all.filter(joint => target.is_bent(joint))
+      "The contortionist in her trunk. {bent.map(joint => target.describe(joint)).join(". ")}."
+    }
+    :building => "The mannequin on its stand, beside a curtain that hides her."
+    :revealed => "The mannequin is tried against her, in her trunk."
+  }
+}
+
 pub view Stage() {
   <canvas
     role="img"
-    aria-label="The stage"
+    aria-label={description()}
     class="stage-{game.round.phase.name}"
     class.on-joint={hand.active_joint is not none}
     on.mount={await animate(element)}

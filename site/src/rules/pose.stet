@@ -76,6 +76,10 @@ pub fn Pose.at(self, joint: Joint) -> Bend { @bends[Int(joint)] }
 
 pub fn Pose.is_bent(self, joint: Joint) -> Bool { @at(joint) != :straight }
 
+pub fn Pose.describe(self, joint: Joint) -> Text {
+  "{joint.label}: {@at(joint).label.lower_ascii()}"
+}
+
 pub fn Pose.bend_count(self) -> Int { Joint.all.count(joint => @is_bent(joint)) }
 
 pub fn Pose.bent(self, joint: Joint, bend: Bend) -> Pose {
