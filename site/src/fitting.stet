@@ -5,8 +5,9 @@ import ./motion { Motion, ease }
 import ./rules/geometry { Facing, turn_between }
 import ./rules/round { Round }
 import ./rules/sight { is_clear }
-import ./rules/skeleton { Skeleton }
+import ./rules/skeleton { Bone, Skeleton }
 import ./scene { Correction, Scene, her_spot, rock_at }
+import ./rules/pose { Joint }
 
 // These cues are in seconds.
 const turn_starts = 0.5
@@ -55,7 +56,11 @@ pub fn stage(round: Round, motion: Motion) -> Scene {
   var staged = Scene.side_by_side(puzzle, motion, hers, its)
   staged.focus = staged.curtain
   if round.verdict() == :fits { pack(edit staged, time) } else { jam(edit staged, time) }
-  if time >= finished { staged.corrections = corrections(round, its) }
+  if time >= finished {
+    staged.corrections = corrections(round, its)
+    staged.has_mirror = round.verdict() == :mirrored
+  }
+
   staged
 }
 
@@ -96,13 +101,23 @@ fn bouncing_lid(time: F64) -> F64? {
     + lid_travel * ease(time, lid_lands + 0.3, finished)
 }
 
-// Each correction mends just its own joint, so that one mistake doesn't make another look worse.
+// Her limbs are shown on the mannequin's own body, so that they stay joined to it if its spine is
+// wrong.
 fn corrections(round: Round, facing: Facing) -> List<Correction> {
-  built = Skeleton.posed(round.answer, facing)
+  (target, answer) = (round.puzzle.target, round.answer)
+  built = Skeleton.posed(answer, facing)
   round.mistakes().map(mistake => {
-    mended = Skeleton.posed(round.answer.bent(mistake.joint, mistake.wanted), facing)
-    moved =
-      mended.bones.filter(bone => bone.side == mistake.joint.side and not built.bones.has(bone))
-    Correction { mistake, bones: moved }
+    joint = mistake.joint
+    mended = if joint == :spine { target } else { target.bent(:spine, answer.at(:spine)) }
+    moved = Skeleton.posed(mended, facing).bones.filter(bone => not built.bones.has(bone))
+    Correction { mistake, bones: moved.filter(bone => is_moved_by(bone, joint, round)) }
   })
+}
+
+// A shin goes with its hip, unless its knee has a mistake of its own.
+fn is_moved_by(bone: Bone, joint: Joint, round: Round) -> Bool {
+  own = bone.handle()
+  is_own_right = round.answer.at(own) == round.puzzle.target.at(own)
+  bone.side == joint.side
+    and (own == joint or (own.kind == :knee and joint.kind == :hip and is_own_right))
 }

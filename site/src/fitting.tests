@@ -42,6 +42,23 @@ test "a lone mistake's dotted line follows her own limb" {
   }
 }
 
+test "a wrong hip and a wrong knee each show their own part of her leg" {
+  puzzle = Puzzle.deal(:paris, 4)
+  answer = puzzle.target.bent(:right_hip, :back).bent(:right_knee, :folded)
+  staged = scene_at(puzzle, answer, finished)
+  parts = staged.corrections.map(it => it.bones.map(bone => bone.part.name).join(" "))
+  expect parts == ["thigh", "shin foot"]
+  for bone in staged.corrections.flat_map(it => it.bones) {
+    expect (staged.her.body.bone(bone.part, :right).end() - bone.end()).length() < 0.001
+  }
+}
+
+test "the looking glass only comes out for a mirror image" {
+  puzzle = Puzzle.deal(:paris, 4)
+  expect scene_at(puzzle, puzzle.target.reflected(), finished).has_mirror
+  expect not scene_at(puzzle, puzzle.target.reflected().bent(:spine, :left), finished).has_mirror
+}
+
 test "the trunk only shuts on the right answer" {
   puzzle = Puzzle.deal(:paris, 4)
   right = scene_at(puzzle, puzzle.target, finished).trunk
@@ -75,7 +92,7 @@ test "a mirror image with a bend missing isn't called one" with test_tabs {
   tab = open_game()
   submit(tab, ["Spine: Back", "Right elbow: To head"])
   expect heading(tab) == "The lid won't shut"
-  expect tab.is_visible("3 joints are wrong. Each dotted line puts one joint right.")
+  expect tab.is_visible("3 joints are wrong. The dotted lines show what she did.")
   expect listed(tab, ".tag") == "1 / 2 / 3"
   expect listed(tab, "strong") == "Left elbow / Right elbow / Right hip"
   expect listed(tab, "em") == "Sides swapped / Sides swapped / Forgotten"

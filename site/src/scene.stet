@@ -34,7 +34,7 @@ pub data PlacedTrunk {
 
 pub data Stand { spot: Vector, yaw: F64 }
 
-// `bones` are where the mannequin's would be, if this one joint were put right.
+// `bones` are those that the joint moves, where they should have been.
 pub data Correction { mistake: Mistake, bones: List<Bone> }
 
 // `stops` are the places that the active joint's limb can be pulled to.
@@ -49,6 +49,7 @@ pub data Scene {
   focus: F64,
   handles: Handles? = none,
   corrections: List<Correction> = [],
+  has_mirror: Bool = false,
   confetti_seconds: F64 = 0.0,
 }
 

@@ -18,12 +18,13 @@ pub fn paint(pen: Pen, scene: Scene, width: F64, height: F64) {
   pen.line_cap = :round
 
   theater.paint(pen, [scene.trunk.spot, scene.stand.spot])
+  if scene.has_mirror { theater.paint_mirror(pen) }
   theater.paint_stand(pen, scene.stand)
   trunk.paint_inside(pen, scene.trunk)
   figure.paint(pen, scene.mannequin, :mannequin)
   figure.paint(pen, scene.her, :contortionist)
   trunk.paint_outside(pen, scene.trunk)
-  marks.paint_ghosts(pen, scene.mannequin, scene.corrections)
+  if not scene.has_mirror { marks.paint_ghosts(pen, scene.mannequin, scene.corrections) }
   marks.paint_rings(pen, scene.her, scene.corrections)
   marks.paint_rings(pen, scene.mannequin, scene.corrections)
   curtain.paint(pen, scene.curtain)

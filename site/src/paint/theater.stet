@@ -83,3 +83,20 @@ pub fn paint_stand(pen: Pen, stand: Stand) {
     write(pen, letter, flatten(spot) + vec2(0.0, 0.5), 8.0, cream)
   }
 }
+
+// A tall looking glass, seen almost edge on, that stands between the two figures.
+pub fn paint_mirror(pen: Pen) {
+  (foot, center) = (vec2(14.0, -8.0), vec2(14.0, -105.0))
+  trace_oval(pen, foot, 12.0, 3.0)
+  fill(pen, gold)
+  trace_line(pen, [foot, center])
+  stroke(pen, gold, 2.5)
+
+  trace_oval(pen, center, 13.0, 80.0)
+  fill(pen, "#5676ad")
+  stroke(pen, gold, 2.5)
+  for drop in [-38.0, -28.0, 24.0] {
+    trace_line(pen, [center + vec2(-6.0, drop + 7.0), center + vec2(6.0, drop - 7.0)])
+    stroke(pen, "#cfe6ff", 1.5)
+  }
+}

@@ -1,6 +1,7 @@
 // What's beside the stage once the lid has been closed.
 import ../game
 import ../paint/marks { color_of }
+import ../rules/pose { Bend }
 import ../rules/verdict { Mistake, Verdict }
 import ./success { Success }
 
@@ -27,7 +28,7 @@ pub view Outcome() {
     match @verdict {
       :fits => "Every joint matches. The trunk is shut and ready for the train."
       :mirrored => "You remembered every bend, but exchanged her left and right. Her trunk is only lined one way."
-      :jammed => "{@mistakes.size.with_noun("joint is", "joints are")} wrong. Each dotted line puts one joint right."
+      :jammed => "{@mistakes.size.with_noun("joint is", "joints are")} wrong. The dotted lines show what she did."
     }
   </p>
   if @verdict == :fits { <Success/> } else { <Review mistakes={@mistakes}/> }
@@ -46,8 +47,12 @@ view MistakeRow(number: Int, mistake: Mistake) {
     <span class="tag" style.background-color={color_of(mistake.kind)}>{number}</span>
     <strong>{mistake.joint.label}</strong>
     <em>{mistake.kind.label}</em>
-    <small>
-      "Hers: {mistake.wanted.label.lower_ascii()}. Yours: {mistake.given.label.lower_ascii()}."
-    </small>
+    <small>"Hers: {in_words(mistake.wanted)}. Yours: {in_words(mistake.given)}."</small>
   </li>
+}
+
+// A bare "right" would read as "correct".
+fn in_words(bend: Bend) -> Text {
+  word = bend.label.lower_ascii()
+  if bend is :left | :right { "leaning {word}" } else { word }
 }

@@ -20,8 +20,8 @@ pub table billing(city: City) -> Str {
   :venice   => "Tonight she plays with her back to the house."
   :istanbul => "Only one joint stays straight. Which?"
   :cairo    => "She begins this one lying on her back."
-  :kyoto    => "She begins this one standing on her head."
-  :new_york => "The grand finale: every joint bent, from a headstand."
+  :kyoto    => "She goes into the trunk upside down."
+  :new_york => "The grand finale: every joint bent, and upside down."
 }
 
 pub fn City.next(self) -> City? { City.all.get(Int(self) + 1) }
