@@ -3,7 +3,7 @@ import browser
 import vectors { vec2, vec3 }
 import ../rules/geometry { Point, Vector }
 import ../rules/sight { as_seen }
-import ../rules/skeleton { Bone, Part }
+import ../rules/skeleton { Bone, Part, Skeleton }
 import ../scene { Figure }
 import ./brush { Pen, dot, fill, flatten, gold, ink, trace_capsule }
 import ./head
@@ -38,6 +38,8 @@ const outline_setback = 11.0
 // `from` and `to` are fractions of the bone's length.
 data Slice { bone: Bone, from: F64, to: F64 }
 
+fn Slice.middle(self) -> F64 { (@from + @to) / 2.0 }
+
 type Shape = outline(Slice) | flesh(Slice) | head(Bone) | sequin(Vector) | ball(Bone)
 data Layer { depth: F64, shape: Shape }
 
@@ -50,9 +52,9 @@ fn bone_layers(bone: Bone) -> List<Layer> {
   var layers = List<Layer>()
   for index in 0..count.to_int_clamped() {
     slice = Slice { bone, from: F64(index) / count, to: F64(index + 1) / count }
-    depth = as_seen(bone.along((slice.from + slice.to) / 2.0)).z
+    depth = as_seen(bone.along(slice.middle())).z
     layers.push(Layer { depth: depth - outline_setback, shape: :outline(slice) })
-    layers.push(Layer { depth: depth + bone.radius(slice.from) / 2.0, shape: :flesh(slice) })
+    layers.push(Layer { depth: depth + bone.radius(slice.middle()) / 2.0, shape: :flesh(slice) })
   }
 
   layers
@@ -72,15 +74,18 @@ fn ball_layer(bone: Bone) -> Layer? {
   Layer { depth: as_seen(bone.start).z + bone.part.start_radius / 2.0 + 3.0, shape: :ball(bone) }
 }
 
-pub fn paint(pen: Pen, figure: Figure, costume: Costume) {
-  Figure { body, at } = figure
+fn layers_in_order(body: Skeleton, costume: Costume) -> List<Layer> {
   var layers = body.bones.flat_map(bone_layers) + body.bones.filter_map(sequin_layer)
   if costume == :mannequin { layers += body.bones.filter_map(ball_layer) }
   layers.sort_by(layer => layer.depth)
+  layers
+}
 
+pub fn paint(pen: Pen, figure: Figure, costume: Costume) {
+  Figure { body, at } = figure
   pen.save()
   pen.translate(flatten(at).x, flatten(at).y)
-  for layer in layers {
+  for layer in layers_in_order(body, costume) {
     match layer.shape {
       :outline(slice) => {
         trace_slice(pen, slice, margin: outline_width)
@@ -110,7 +115,7 @@ fn lit_side(bone: Bone) -> Point {
 }
 
 fn paint_flesh(pen: Pen, slice: Slice, surface: Material) {
-  middle = (slice.from + slice.to) / 2.0
+  middle = slice.middle()
   center = flatten(slice.bone.along(middle))
   edge = lit_side(slice.bone) * (slice.bone.radius(middle) * 1.2)
   (lit, shaded) = (center + edge, center - edge)
