@@ -1,4 +1,4 @@
-import test_tabs { css, role, wait }
+import test_tabs { BrowserTab, css, role, wait }
 import ./playing { build, can_see_her, color, heading, is_wood, open_game, positions, right_answer }
 
 with test_tabs
@@ -25,6 +25,18 @@ test "a button bends the mannequin's own right leg" {
   build(tab, ["Right hip: Out"])
   expect is_wood(color(tab, 58.0, 80.0))
   expect tab.has_text(role(:status), "You've bent 1 joint. She bent 3.")
+}
+
+// An R has ink in its upper right, where an L has none.
+fn ink_in_upper_right(tab: BrowserTab, right: F64, up: F64) -> Int {
+  [1.0, 1.5, 2.0].sum(
+    across => [0.5, 1.0, 1.5].sum(rise => color(tab, right + across, up + rise).g)
+  )
+}
+
+test "the stand marks the mannequin's own left and right" {
+  tab = open_game()
+  expect ink_in_upper_right(tab, 66.2, -4.7) > 2 * ink_in_upper_right(tab, 125.8, 14.5)
 }
 
 test "Undo takes back a bend or a reset, and skips a press that changed nothing" {

@@ -2,6 +2,7 @@ import test_tabs { BrowserTab, css, wait }
 import ./playing { build, color, heading, open_game, positions, right_answer, submit }
 import ./rules/pose { Pose }
 import ./rules/puzzle { Puzzle }
+import ./rules/sight { as_seen }
 import ./rules/tour { City }
 
 fn scene_at(puzzle: Puzzle, answer: Pose, seconds: F64) -> Scene {
@@ -79,6 +80,10 @@ test "the verdict waits for the reveal, and a right answer fits" with test_tabs 
   expect heading(tab) == "Will she fit?"
   wait(4s)
   expect heading(tab) == "She fits!" and listed(tab, "li") == ""
+
+  // The trunk's green leather now covers its red lining.
+  front = color(tab, 0.0, 15.0)
+  expect front.g > front.r + 40
 }
 
 test "exchanging left and right is called a mirror image" with test_tabs {
@@ -99,7 +104,8 @@ test "a mirror image with a bend missing isn't called one" with test_tabs {
   expect listed(tab, "li:last-child small") == "Hers: out. Yours: straight."
 }
 
-test "a wrong joint is ringed in its kind's color" with test_tabs {
+test "a wrong joint is ringed on both figures in its kind's color, with its limb traced"
+    with test_tabs {
   tab = open_game()
   submit(tab, right_answer + ["Left knee: Half bent"])
   expect listed(tab, "em") == "Extra bend"
@@ -107,6 +113,13 @@ test "a wrong joint is ringed in its kind's color" with test_tabs {
   // That knee is 9 cm to the side and 56 cm up, so at 30 degrees it's drawn at about (104, 55).
   ring = color(tab, 104.0 - 6.5, 55.0)
   expect (ring.r, ring.g, ring.b) == (0xc9, 0xf2, 0x6b)
+
+  puzzle = Puzzle.deal(:paris, 4)
+  her_base = as_seen(scene_at(puzzle, puzzle.target, aligned).her.at)
+  expect color(tab, her_base.x + 8.0 - 6.5, her_base.y - 42.0) == ring
+
+  // The shin should have hung straight down from there.
+  expect color(tab, 106.0, 28.0).g > color(tab, 118.0, 28.0).g + 30
 }
 
 test "a new pose starts with a straight mannequin, and nothing to undo" with test_tabs {
