@@ -1,7 +1,7 @@
 import vectors { vec3 }
 import extra/space/shapes
 import ./geometry { Vector }
-import ./samples { pose_of }
+import ./samples { every_puzzle, pose_of }
 import ./skeleton { Bone, Skeleton }
 
 test "every city has plenty of poses to choose from" {
@@ -19,14 +19,30 @@ test "a pose that looks the same in a mirror is refused" {
   expect Puzzle.of(:vienna, both_elbows) is none
 }
 
-// This checks the line of sight another way, by walking along it from the point to the audience.
+test "a deal is one of the puzzles that these tests try, and the seed varies it" {
+  set_time_limit(120s)
+  tried = every_puzzle()
+  for city in City.all {
+    dealt = List.filled_by(12, seed => Puzzle.deal(city, seed))
+    expect dealt.all(puzzle => tried.has(puzzle))
+    expect dealt.any(it => it.target != dealt[0].target)
+    expect dealt.any(it => it.facing != dealt[0].facing)
+  }
+}
+
+// The rest works out what the audience sees another way, with no help from sight.stet.
+const toward_audience = vec3(0.0, 0.224951, 0.974370)
+
+// Walks along the line of sight, from the point to the audience.
 fn is_behind(point: Vector, bone: Bone) -> Bool {
-  toward_audience = vec3(0.0, 0.225, 0.974)
+  (start, end) = (bone.start, bone.end())
   thinnest = min(bone.part.start_radius, bone.part.end_radius)
-  for distance in 12..200 by 2 {
-    step = point + toward_audience * F64(distance)
-    gap = (shapes.closest_point_on_segment(step, bone.start, bone.end()) - step).length()
+  var distance = 12.0
+  while distance < 200.0 {
+    step = point + toward_audience * distance
+    gap = (shapes.closest_point_on_segment(step, start, end) - step).length()
     if gap < thinnest - 0.2 { return true }
+    distance += max(gap - thinnest, 1.0)
   }
 
   false
@@ -40,22 +56,32 @@ fn is_around(bone: Bone, joint: Joint) -> Bool {
   }
 }
 
-test "nothing stands between the audience and a bent joint, at some point of her turn" {
-  set_time_limit(120s)
-  for city in City.all {
-    for seed in 0..25 {
-      puzzle = Puzzle.deal(city, seed)
-      bodies = List.filled_by(9, step => {
-        Skeleton.posed(puzzle.target, puzzle.facing.turned(F64(step) * 5.0 - 20.0))
-      })
+fn is_in_sight(pose: Pose, facing: Facing, joint: Joint) -> Bool {
+  body = Skeleton.posed(pose, facing)
+  hinge = body.hinge(joint)
+  body.bones.all(bone => {
+    is_own = bone == hinge.above or bone == hinge.below or is_around(bone, joint)
+    (is_own or not is_behind(hinge.pivot(), bone))
+      and (bone == hinge.pointer or not is_behind(hinge.pointer.along(0.7), bone))
+  })
+}
 
-      for joint in Joint.all.filter(it => puzzle.target.is_bent(it)) {
-        expect bodies.any(body => {
-          hinge = body.hinge(joint)
-          others = body.bones.filter(bone => bone != hinge.above and bone != hinge.below)
-          not others.any(bone => not is_around(bone, joint) and is_behind(hinge.pivot(), bone))
-        })
-      }
+fn is_distinct(pose: Pose, facing: Facing, joint: Joint) -> Bool {
+  shown = Skeleton.posed(pose, facing).hinge(joint).pointer.end()
+  joint.bends().filter(bend => bend != pose.at(joint)).all(bend => {
+    apart = Skeleton.posed(pose.bent(joint, bend), facing).hinge(joint).pointer.end() - shown
+    across = apart - toward_audience * apart.dot(toward_audience)
+    across.length() >= if joint == :spine { 26.0 } else { 14.0 }
+  })
+}
+
+test "in every puzzle, each bent joint is in sight and unlike its other positions at two angles" {
+  set_time_limit(5m)
+  for puzzle in every_puzzle() {
+    pose = puzzle.target
+    facings = [-20.0, -10.0, 0.0, 10.0, 20.0].map(rock => puzzle.facing.turned(rock))
+    for joint in Joint.all.filter(it => pose.is_bent(it)) {
+      expect facings.count(it => is_in_sight(pose, it, joint) and is_distinct(pose, it, joint)) >= 2
     }
   }
 }

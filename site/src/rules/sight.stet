@@ -55,10 +55,18 @@ pub fn bone_at(body: Skeleton, spot: Point) -> Bone? {
 fn is_uncovered(body: Skeleton, joint: Joint) -> Bool {
   hinge = body.hinge(joint)
   at_pivot = bone_at(body, as_seen(hinge.pivot()).xy()) else return false
-  at_pointer = bone_at(body, as_seen(hinge.pointer.along(0.7)).xy())
   is_own_flesh =
     at_pivot == hinge.above or at_pivot == hinge.below or encloses(at_pivot.part, joint.kind)
-  is_own_flesh and at_pointer == hinge.pointer
+  is_own_flesh and is_end_uncovered(body, hinge.pointer)
+}
+
+// A thigh that points at the audience is behind its own knee, where it shares its flesh with the
+// shin, and either may be painted on top. So any other limb in front of the point hides it.
+fn is_end_uncovered(body: Skeleton, limb: Bone) -> Bool {
+  point = as_seen(limb.along(0.7))
+  if bone_at(body, point.xy()) != limb { return false }
+  others = body.bones.filter(bone => bone.handle() != limb.handle())
+  others.filter_map(bone => surface_at(bone, point.xy())).all(depth => depth <= point.z)
 }
 
 // The spine and the hips lie inside her, so seeing the flesh around them counts as seeing them.
@@ -87,9 +95,9 @@ pub fn is_clear(pose: Pose, facing: Facing, joint: Joint) -> Bool {
 }
 
 pub fn shows_while_rocking(pose: Pose, facing: Facing, joint: Joint) -> Bool {
-  claim if result {
-    glances.any(rock => is_clear(pose, facing.turned(rock), joint))
-  }
+  // README.md's numbers are written out here, so that changing a constant can't loosen the rule.
+  spec promised = [-20.0, -10.0, 0.0, 10.0, 20.0]
+  claim result == (promised.count(rock => is_clear(pose, facing.turned(rock), joint)) >= 2)
 
   glances.count(rock => is_clear(pose, facing.turned(rock), joint)) >= fewest_clear_glances
 }
