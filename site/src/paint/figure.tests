@@ -1,43 +1,56 @@
-import extra/space/shapes
 import ../rules/pose { Joint }
-import ../rules/puzzle { Puzzle }
-import ../rules/sight { glances }
-import ../rules/tour { City }
+import ../rules/samples { every_puzzle }
 
-fn covers(slice: Slice, point: Vector) -> Bool {
-  flat = [point, slice.bone.along(slice.from), slice.bone.along(slice.to)].map(
-    it => Vector.of(flatten(it), 0.0)
-  )
-  gap = (shapes.closest_point_on_segment(flat[0], flat[1], flat[2]) - flat[0]).length()
-  gap <= slice.bone.radius(slice.middle())
-}
-
-// The bone that's painted last over a point.
-fn painted_at(body: Skeleton, point: Vector) -> Bone? {
-  slices = layers_in_order(body, :contortionist).filter_map(layer => match layer.shape {
+// The slices that are filled in, from the first that's painted to the last.
+fn painted_slices(body: Skeleton, costume: Costume) -> List<Slice> {
+  layers_in_order(body, costume).filter_map(layer => match layer.shape {
     :flesh(slice) => some(slice)
-    :head(bone) => some(Slice { bone, from: 0.0, to: 1.0 })
+    :head(bone) => some(Slice { bone, from: 1.0, to: 1.0 })
     else => none
   })
-
-  slices.last_where(slice => covers(slice, point))?.bone
 }
 
-test "the painter doesn't cover a bent limb that the rules took to be in view" {
-  set_time_limit(120s)
-  for city in City.all {
-    for seed in 0..25 {
-      puzzle = Puzzle.deal(city, seed)
-      bodies = glances.map(rock => Skeleton.posed(puzzle.target, puzzle.facing.turned(rock)))
-      for joint in Joint.all.filter(it => puzzle.target.is_bent(it)) {
-        expect bodies.any(body => {
-          limb = body.hinge(joint).pointer
-          top = painted_at(body, limb.along(0.7))
+// A slice is traced as a capsule that tapers from one end to the other.
+fn covers(slice: Slice, spot: Point) -> Bool {
+  Slice { bone, from, to } = slice
+  (start, end) = (flatten(bone.along(from)), flatten(bone.along(to)))
+  span = end - start
+  share = ((spot - start).dot(span) / max(span.length_squared(), 1e-9)).clamp(0.0, 1.0)
+  (start.mix(end, share) - spot).length() <= bone.radius(from + (to - from) * share)
+}
 
-          // A hand and its forearm are one stiff piece in one color, so either may be on top.
-          top == limb or (limb.part == :hand and top == body.bone(:forearm, limb.side))
-        })
-      }
-    }
+fn painted_at(slices: [Slice], point: Vector) -> Bone? {
+  spot = flatten(point)
+  slices.last_where(slice => covers(slice, spot))?.bone
+}
+
+fn is_painted_clear(body: Skeleton, slices: [Slice], joint: Joint) -> Bool {
+  hinge = body.hinge(joint)
+  at_joint = painted_at(slices, hinge.pivot()) else return false
+  is_around = match joint.kind {
+    :spine => at_joint.part is :belly | :chest | :shoulder
+    :hip => at_joint.part is :belly | :pelvis
+    :elbow | :knee => false
+  }
+
+  if at_joint != hinge.above and at_joint != hinge.below and not is_around { return false }
+
+  // A hand and its forearm are one stiff piece in one color, so either may be on top.
+  limb = hinge.pointer
+  top = painted_at(slices, limb.along(0.7))
+  top == limb or (limb.part == :hand and top == body.bone(:forearm, limb.side))
+}
+
+test "in every puzzle, the painter leaves each bent joint and its limb uncovered at two angles" {
+  set_time_limit(5m)
+  for puzzle in every_puzzle() {
+    bent = Joint.all.filter(joint => puzzle.target.is_bent(joint))
+    sightings = [-20.0, -10.0, 0.0, 10.0, 20.0].flat_map(rock => {
+      body = Skeleton.posed(puzzle.target, puzzle.facing.turned(rock))
+      slices = painted_slices(body, :contortionist)
+      bent.filter(joint => is_painted_clear(body, slices, joint))
+    })
+
+    expect bent.filter(joint => sightings.count(seen => seen == joint) < 2) == []
   }
 }
