@@ -18,7 +18,10 @@ pub type Puzzle {
   }
   // Left and right always matter, and so the mannequin never starts out right.
   claim @target.reflected() != @target
-  claim @target.bend_count() == @city.bends
+  claim @target.bend_count() == @city.bends and @target.is_bent(:spine)
+  // In every city, she could really take the pose, and its trunk isn't too big.
+  claim not is_tangled(@target)
+  claim can_travel(trunk_for(@target, @facing.tilt))
 
 // Returns none if the pose would be unfair or impossible, or doesn't suit the city.
 // With `is_flipped`, both figures are turned to the other side of the house.
@@ -26,6 +29,8 @@ pub fn Puzzle.of(city: City, target: Pose, is_flipped: Bool = false) -> Puzzle? 
   sign = if is_flipped { -1.0 } else { 1.0 }
   facing = Facing { yaw: city.yaw * sign, tilt: city.tilt }
 
+  // Her spine is always one of the bends, or it wouldn't be much of an act.
+  if not target.is_bent(:spine) { return none }
   if target.bend_count() != city.bends or target.reflected() == target { return none }
   if not can_travel(trunk_for(target, city.tilt)) or is_tangled(target) { return none }
   if Joint.all.any(
@@ -43,7 +48,7 @@ pub fn Puzzle.deal(city: City, seed: Int) -> Puzzle {
   var rng = random.new(seed)
   is_flipped = rng.chance(0.5)
 
-  // Her spine is always one of the bends, or it wouldn't be much of an act.
+  // A link holds a seed, so changing this list changes what old links show.
   var poses = every_pose().filter(pose => pose.is_bent(:spine))
   rng.shuffle(edit poses)
   for pose in poses {

@@ -18,7 +18,7 @@ pub fn tapped(joints: [Joint]) -> Pose {
 
 // There are only a few thousand puzzles that can be dealt, so a test can try them all.
 pub fn every_puzzle() -> List<Puzzle> {
-  poses = every_pose().filter(pose => pose.is_bent(:spine))
+  poses = every_pose()
   var puzzles = List<Puzzle>()
   for city in City.all {
     for is_flipped in [false, true] {
