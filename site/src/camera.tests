@@ -1,0 +1,122 @@
+// A joint that nothing covers is still no use if it's out of the picture.
+import test_tabs { BrowserTab, TestColor, css, wait }
+import ./motion { Motion }
+import ./playing { build, open_game, positions }
+import ./rules/pose { every_pose }
+import ./rules/puzzle { Puzzle }
+import ./rules/round { Round }
+import ./rules/samples { every_puzzle }
+import ./rules/sight { as_seen }
+import ./rules/tour { City }
+import ./scene { Figure, Scene }
+
+// Phones that are held both ways, each side of the change to a wide shot, and large windows.
+const canvases = [
+  (304.0, 250.0), (374.0, 370.0), (208.0, 288.0), (484.0, 351.0), (559.0, 250.0), (560.0, 850.0),
+  (866.0, 670.0), (1200.0, 510.0),
+]
+
+// The canvases on which some of the figure would be cut off.
+fn cropping(figure: Figure, focus: F64) -> List<(F64, F64)> {
+  balls = figure.body.bones.flat_map(
+    bone => [0.0, 1.0].map(end => (as_seen(figure.at + bone.along(end)), bone.radius(end)))
+  )
+  canvases.filter(((width, height)) => {
+    Camera { origin, scale } = Camera(width, height, focus)
+    not balls.all(((center, radius)) => {
+      (x, y, margin) = (origin.x + center.x * scale, origin.y - center.y * scale, radius * scale)
+      margin <= x <= width - margin and margin <= y <= height - margin
+    })
+  })
+}
+
+// Watches one whole rock, in eight steps.
+fn expect_her_in_view(round: Round, edit motion: Motion) {
+  for _ in 0..8 {
+    staged = Scene(round, motion)
+    expect cropping(staged.her, staged.focus) == []
+    expect staged.curtain == 0.0 and staged.trunk.front_raised == 0.0
+    expect staged.trunk.lid_gap is none
+    motion.advance(round, round.answer, 0.625)
+  }
+}
+
+test "in every puzzle, all of her is in the picture as she rocks, and again for a peek" {
+  set_time_limit(5m)
+  for puzzle in every_puzzle() {
+    var round = Round(puzzle)
+    var motion = Motion(round)
+    expect_her_in_view(round, edit motion)
+
+    round.start_building()
+    motion.advance(round, round.answer, 5.0)
+    round.peek()
+    motion.advance(round, round.answer, 1.0)
+    expect_her_in_view(round, edit motion)
+  }
+}
+
+test "the mannequin is in the picture in every pose, and both are when a miss is marked" {
+  set_time_limit(5m)
+  puzzles = City.all.flat_map(city => [1, 2, 3].map(seed => Puzzle.deal(city, seed)))
+  for index, answer in every_pose() {
+    var round = Round(puzzles[index % puzzles.size])
+    var motion = Motion(round)
+    round.start_building()
+    round.set_answer(answer)
+    motion.advance(round, answer, 1.0)
+    building = Scene(round, motion)
+    expect cropping(building.mannequin, building.focus) == []
+
+    round.close_lid()
+    motion.begin_reveal(round)
+    motion.advance(round, answer, 5.0)
+    judged = Scene(round, motion)
+    expect cropping(judged.mannequin, judged.focus) == []
+    expect cropping(judged.her, judged.focus) == []
+  }
+}
+
+// Her costume is teal, and darker than the dots on the mannequin's joints.
+fn is_satin(it: TestColor) -> Bool { it.g > 120 and it.g > 3 * it.r }
+
+// This looks over the middle of the canvas without asking the camera where anything is.
+fn shows_her(tab: BrowserTab) -> Bool {
+  box = tab.bounding_box(css("canvas"))
+  shares = List.filled_by(11, step => 0.3 + 0.04 * F64(step))
+  shares.any(
+    x => shares.any(y => is_satin(tab.color_at(css("canvas"), x * box.width, y * box.height)))
+  )
+}
+
+test "a phone shows her while she demonstrates, whichever way it's held" with test_tabs {
+  set_time_limit(120s)
+  (width, height) = each((320, 568), (390, 844), (568, 320), (844, 390))
+  tab = open_game()
+  tab.resize(width, height)
+  wait(500ms)
+  expect shows_her(tab)
+
+  build(tab, ["Right knee: Folded"])
+  expect not shows_her(tab)
+
+  // The page may have scrolled to reach those buttons, and the stage has to come along.
+  tab.click("Peek (1 free)")
+  wait(1s)
+  box = tab.bounding_box(css("canvas"))
+  expect shows_her(tab)
+  expect 0.0 <= box.x <= F64(width) - box.width and 0.0 <= box.y <= F64(height) - box.height
+}
+
+test "on a phone, a tap takes the joint that's drawn under the finger" with test_tabs {
+  tab = open_game()
+  tab.resize(390, 844)
+  build(tab, [])
+
+  // The close-up shows 208 by 240 cm. The left knee is 5 cm right of its middle, and 34 cm below.
+  box = tab.bounding_box(css("canvas"))
+  scale = min(box.width / 208.0, box.height / 240.0)
+  tab.finger_down(css("canvas"), box.width / 2.0 + 5.0 * scale, box.height / 2.0 + 34.0 * scale)
+  tab.finger_up()
+  expect positions(tab) == "-, -, -, -, -, Half bent, -"
+}
