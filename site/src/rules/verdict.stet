@@ -59,19 +59,38 @@ pub fn mistakes(target: Pose, answer: Pose) -> List<Mistake> {
   Joint.all.filter_map(joint => mistake_at(target, answer, joint))
 }
 
-// This spells out what "mirrored" means without `reflected`, so that a slip there can't hide.
+// This spells out an exchange without `reflected` or `opposite`, so that a slip there can't hide.
+spec fn has_sides_swapped(target: Pose, answer: Pose, joint: Joint) -> Bool {
+  match joint {
+    :left_elbow | :right_elbow => are_crossed(target, answer, :left_elbow, :right_elbow)
+    :left_hip | :right_hip => are_crossed(target, answer, :left_hip, :right_hip)
+    :left_knee | :right_knee => are_crossed(target, answer, :left_knee, :right_knee)
+    :spine => match target.at(:spine) {
+      :left => answer.at(:spine) == :right
+      :right => answer.at(:spine) == :left
+      else => answer.at(:spine) == target.at(:spine)
+    }
+  }
+}
+
+spec fn are_crossed(target: Pose, answer: Pose, left: Joint, right: Joint) -> Bool {
+  answer.at(left) == target.at(right) and answer.at(right) == target.at(left)
+}
+
 pub proof fn mirrored_means_every_joint_is_exchanged(target: Pose, answer: Pose) {
-  require judge(target, answer) == :mirrored
-  claim answer.at(:left_elbow) == target.at(:right_elbow)
-  claim answer.at(:right_elbow) == target.at(:left_elbow)
-  claim answer.at(:left_hip) == target.at(:right_hip)
-  claim answer.at(:right_hip) == target.at(:left_hip)
-  claim answer.at(:left_knee) == target.at(:right_knee)
-  claim answer.at(:right_knee) == target.at(:left_knee)
-  claim match target.at(:spine) {
-    :left => answer.at(:spine) == :right
-    :right => answer.at(:spine) == :left
-    else => answer.at(:spine) == target.at(:spine)
+  spec is_mirror_image = every joint: Joint { has_sides_swapped(target, answer, joint) }
+  claim (judge(target, answer) == :mirrored) == (is_mirror_image and answer != target)
+}
+
+pub proof fn each_mistake_is_what_its_name_says(target: Pose, answer: Pose, joint: Joint) {
+  spec is_swap = has_sides_swapped(target, answer, joint)
+  claim if mistake_at(target, answer, joint) is some(found) {
+    match found.kind {
+      :swapped => is_swap
+      :forgotten => not is_swap and target.is_bent(joint) and not answer.is_bent(joint)
+      :extra => not is_swap and not target.is_bent(joint) and answer.is_bent(joint)
+      :wrong_bend => not is_swap and target.is_bent(joint) and answer.is_bent(joint)
+    }
   }
 }
 
