@@ -14,6 +14,7 @@ pub fn Progress.stars(self, city: City) -> Stars { @stars_by_city.get(city.name)
 
 pub fn Progress.record(edit self, city: City, stars: Stars) {
   claim @stars(city) == max(stars, old @stars(city))
+  claim every other: City { other == city or @stars(other) == (old self).stars(other) }
 
   // Playing again never costs stars that were already won, here or anywhere else.
   claim every other: City { @stars(other) >= (old self).stars(other) }

@@ -14,15 +14,28 @@ pub type Round {
   pub readonly peeks: Size = 0,
 }
 
-pub fn Round.new(take puzzle: Puzzle) -> Round { Round { puzzle } }
+pub fn Round.new(take puzzle: Puzzle) -> Round {
+  claim result.phase == :studying and result.peeks == 0 and result.answer == Pose.straight()
+
+  Round { puzzle }
+}
 
 pub fn Round.start_building(edit self) {
+  claim @phase == if old @phase == :studying { Phase.building } else { old @phase }
+  claim identical(self, Round { ..old self, phase: @phase })
+
   if @phase == :studying { @phase = :building }
 }
 
 // Goes back for another look at her.
 pub fn Round.peek(edit self) {
-  claim @answer == old @answer
+  claim if old @phase == :building {
+    @phase == :studying and @peeks == old @peeks + 1
+  } else {
+    identical(self, old self)
+  }
+
+  claim @answer == old @answer and identical(@puzzle, old @puzzle)
 
   if @phase != :building { return }
   @phase = :studying
@@ -32,11 +45,15 @@ pub fn Round.peek(edit self) {
 pub fn Round.set_answer(edit self, answer: Pose) {
   // Nobody can copy her while she's in view, or mend an answer that has been judged.
   claim @answer == if @phase == :building { answer } else { old @answer }
+  claim identical(self, Round { ..old self, answer: @answer })
 
   if @phase == :building { @answer = answer }
 }
 
 pub fn Round.close_lid(edit self) {
+  claim @phase == if old @phase == :building { Phase.revealed } else { old @phase }
+  claim identical(self, Round { ..old self, phase: @phase })
+
   if @phase == :building { @phase = :revealed }
 }
 
@@ -49,12 +66,15 @@ pub fn Round.free_peeks_left(self) -> Int { max(@puzzle.city.free_peeks - @peeks
 // Each peek past the free ones costs a star, but the last star is never taken.
 pub fn Round.stars_at_stake(self) -> Stars {
   claim (result == 3) == (@peeks <= @puzzle.city.free_peeks)
+  claim (result == 2) == (@peeks == @puzzle.city.free_peeks + 1)
+  claim result >= 1
 
   3 - (@peeks - @puzzle.city.free_peeks).clamp(0, 2)
 }
 
 pub fn Round.stars_won(self) -> Stars {
   claim (result > 0) == (@phase == :revealed and @answer == @puzzle.target)
+  claim result == 0 or result == @stars_at_stake()
 
   if @phase == :revealed and @verdict() == :fits { @stars_at_stake() } else { 0 }
 }
