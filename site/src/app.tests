@@ -1,5 +1,6 @@
 import test_tabs { BrowserTab, css, role, wait }
 import ./playing { build, can_see_her, color, heading, is_wood, open_game, positions, right_answer }
+import ./rules/pose { Joint }
 
 with test_tabs
 
@@ -75,6 +76,20 @@ test "every position of every joint has a button, and they all fit a small phone
   expect tab.count(css(".joint button")) == 5 + 2 * (4 + 4 + 3)
   expect not tab.overflows_horizontally(css("html"))
   expect not tab.overflows_horizontally(css(".joints"))
+}
+
+test "each position's button puts its own joint in that position" {
+  set_time_limit(120s)
+  tab = open_game()
+  build(tab, [])
+  for joint in Joint.all {
+    // Straight comes last, which leaves the mannequin ready for the next joint.
+    for bend in joint.bends().reversed() {
+      tab.click("{joint.label}: {bend.label}")
+      expected = Joint.all.map(it => if it == joint { bend.label } else { "Straight" })
+      expect tab.texts(css(".joint [aria-pressed=true]")).join(", ") == expected.join(", ")
+    }
+  }
 }
 
 test "random play doesn't break the page" {

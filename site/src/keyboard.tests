@@ -15,6 +15,16 @@ test "a whole round can be played from the keyboard" {
   expect heading(tab) == "She fits!"
 }
 
+test "the keys 1 to 7 bend the joints in the order of their buttons" {
+  tab = open_game()
+  tab.press("p")
+  first_bends = ["Forward", "To head", "To head", "Forward", "Forward", "Half bent", "Half bent"]
+  for key in 1..=7 {
+    tab.press("{key}")
+    expect positions(tab) == first_bends[..key].join(", ") + ", -".repeat(7 - key)
+  }
+}
+
 test "holding P down only peeks once" {
   tab = open_game()
   tab.press("p")
