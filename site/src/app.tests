@@ -69,6 +69,20 @@ test "with reduced motion, the verdict comes at once" {
   expect heading(tab) == "She fits!" and tab.is_visible("3 of 24 stars")
 }
 
+test "she rocks on the page, even with reduced motion" {
+  tab = open_game()
+  tab.set_reduced_motion(each(false, true))
+
+  // Her right shin, in its white tights, only reaches this far out as she turns to the audience.
+  var sightings = 0
+  for _ in 0..10 {
+    wait(500ms)
+    if [80.0, 83.0, 86.0].any(up => color(tab, -158.0, up).b > 160) { sightings += 1 }
+  }
+
+  expect 2 <= sightings <= 8
+}
+
 test "every position of every joint has a button, and they all fit a small phone" {
   tab = open_game()
   tab.resize(320, 640)
