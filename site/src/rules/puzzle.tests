@@ -19,6 +19,13 @@ test "a pose that looks the same in a mirror is refused" {
   expect Puzzle.of(:vienna, both_elbows) is none
 }
 
+test "a pose is refused if a bent arm only peeps past the edge of her body" {
+  // At best, this left hand is a speck between the outlines of her two legs.
+  peeping =
+    pose_of([(:spine, :back), (:left_elbow, :to_head), (:right_elbow, :forward), (:left_hip, :out)])
+  expect Puzzle.of(:kyoto, peeping) is none
+}
+
 test "a deal is one of the puzzles that these tests try, and the seed varies it" {
   set_time_limit(120s)
   tried = every_puzzle()
