@@ -30,6 +30,7 @@ table material(costume: Costume, part: Part) -> Material {
 
 const slice_length = 5.0
 const outline_width = 0.9
+const sequin_radius = 1.7
 
 // A slice's outline is painted as if it were this much farther away. Its neighbors then cover it,
 // and it only shows where one part of the body passes in front of another.
@@ -94,7 +95,8 @@ pub fn paint(pen: Pen, figure: Figure, costume: Costume) {
       :flesh(slice) => paint_flesh(pen, slice, material(costume, slice.bone.part))
       :ball(bone) => paint_flesh(pen, Slice { bone, from: 0.0, to: 0.0 }, :walnut)
       :head(bone) => head.paint(pen, bone, costume)
-      :sequin(spot) => dot(pen, flatten(spot), 1.7, if costume == :mannequin { ink } else { gold })
+      :sequin(spot) =>
+        dot(pen, flatten(spot), sequin_radius, if costume == :mannequin { ink } else { gold })
     }
   }
 

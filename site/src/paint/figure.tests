@@ -10,32 +10,43 @@ import ../rules/samples { every_puzzle, tapped }
 import ../rules/tour { City }
 import ../scene { Scene }
 
-// The slices that are filled in, from the first that's painted to the last.
-fn painted_slices(body: Skeleton, costume: Costume) -> List<Slice> {
-  layers_in_order(body, costume).filter_map(layer => match layer.shape {
-    :flesh(slice) => some(slice)
-    :head(bone) => some(Slice { bone, from: 1.0, to: 1.0 })
-    else => none
-  })
-}
-
 // A slice is traced as a capsule that tapers from one end to the other.
-fn covers(slice: Slice, spot: Point) -> Bool {
+fn covers(slice: Slice, spot: Point, margin: F64 = 0.0) -> Bool {
   Slice { bone, from, to } = slice
   (start, end) = (flatten(bone.along(from)), flatten(bone.along(to)))
   span = end - start
   share = ((spot - start).dot(span) / max(span.length_squared(), 1e-9)).clamp(0.0, 1.0)
-  (start.mix(end, share) - spot).length() <= bone.radius(from + (to - from) * share)
+  (start.mix(end, share) - spot).length() <= bone.radius(from + (to - from) * share) + margin
 }
 
-fn painted_at(slices: [Slice], point: Vector) -> Bone? {
+fn head_covers(bone: Bone, spot: Point) -> Bool {
+  bun_center = bone.end() + bone.turn.rotate(head.bun.toward) * bone.part.end_radius
+  balls = [(bone.end(), bone.part.end_radius), (bun_center, head.bun.radius)]
+  balls.any(((center, radius)) => (flatten(center) - spot).length() <= radius + outline_width)
+}
+
+// The bone whose flesh, outline, stud or hair is the last thing to be painted over a point.
+fn painted_at(body: Skeleton, layers: [Layer], point: Vector) -> Bone? {
   spot = flatten(point)
-  slices.last_where(slice => covers(slice, spot))?.bone
+  for layer in reverse layers {
+    match layer.shape {
+      :flesh(slice) if covers(slice, spot) => return slice.bone
+      :outline(slice) if covers(slice, spot, margin: outline_width) => return slice.bone
+      :head(bone) if head_covers(bone, spot) => return bone
+      :sequin(stud) if (flatten(stud) - spot).length() <= sequin_radius => {
+        spine = body.bones.filter(bone => bone.side == :middle)
+        return spine.min_by(bone => (bone.along(0.5) - stud).length())
+      }
+      else => continue
+    }
+  }
+
+  none
 }
 
-fn is_painted_clear(body: Skeleton, slices: [Slice], joint: Joint) -> Bool {
+fn is_painted_clear(body: Skeleton, layers: [Layer], joint: Joint) -> Bool {
   hinge = body.hinge(joint)
-  at_joint = painted_at(slices, hinge.pivot()) else return false
+  at_joint = painted_at(body, layers, hinge.pivot()) else return false
   is_around = match joint.kind {
     :spine => at_joint.part is :belly | :chest | :shoulder
     :hip => at_joint.part is :belly | :pelvis
@@ -46,7 +57,7 @@ fn is_painted_clear(body: Skeleton, slices: [Slice], joint: Joint) -> Bool {
 
   // A hand and its forearm are one stiff piece in one color, so either may be on top.
   limb = hinge.pointer
-  top = painted_at(slices, limb.along(0.7))
+  top = painted_at(body, layers, limb.along(0.7))
   top == limb or (limb.part == :hand and top == body.bone(:forearm, limb.side))
 }
 
@@ -56,12 +67,21 @@ test "in every puzzle, the painter leaves each bent joint and its limb uncovered
     bent = Joint.all.filter(joint => puzzle.target.is_bent(joint))
     sightings = [-20.0, -10.0, 0.0, 10.0, 20.0].flat_map(rock => {
       body = Skeleton.posed(puzzle.target, puzzle.facing.turned(rock))
-      slices = painted_slices(body, :contortionist)
-      bent.filter(joint => is_painted_clear(body, slices, joint))
+      layers = layers_in_order(body, :contortionist)
+      bent.filter(joint => is_painted_clear(body, layers, joint))
     })
 
     expect bent.filter(joint => sightings.count(seen => seen == joint) < 2) == []
   }
+}
+
+// The slices that are filled in, from the first that's painted to the last.
+fn painted_slices(body: Skeleton, costume: Costume) -> List<Slice> {
+  layers_in_order(body, costume).filter_map(layer => match layer.shape {
+    :flesh(slice) => some(slice)
+    :head(bone) => some(Slice { bone, from: 1.0, to: 1.0 })
+    else => none
+  })
 }
 
 // The head is painted as a ball, so it has no length.

@@ -9,7 +9,9 @@ import ./brush { Pen, dot, fill, flatten, gold, ink }
 import ./figure { Costume }
 
 // `toward` leads from the middle of the head to the mark.
-data Mark { toward: Vector, radius: F64, color: Text }
+pub data Mark { toward: Vector, radius: F64, color: Text }
+
+pub const bun = Mark { toward: vec3(0.0, 0.62, -0.85), radius: 4.8, color: "#b5421a" }
 
 const eyes = [
   Mark { toward: vec3(-0.36, 0.08, 0.9), radius: 1.35, color: ink },
@@ -39,7 +41,7 @@ pub fn paint(pen: Pen, head: Bone, costume: Costume) {
   var knobs: List<Mark> = [Mark { toward: vec3(0.0, -0.16, 1.02), radius: 1.5, color: colors.nose }]
   var marks: List<Mark> = eyes
   if costume == :contortionist {
-    knobs.push(Mark { toward: vec3(0.0, 0.62, -0.85), radius: 4.8, color: "#b5421a" })
+    knobs.push(bun)
     marks += makeup
   }
 
