@@ -16,6 +16,9 @@ pub const glances = [-20.0, -10.0, 0.0, 10.0, 20.0]
 // A joint that shows at just one of those would be gone too soon to read.
 const fewest_clear_glances = 2
 
+// Every part is drawn with an outline, so it also hides what's this near to its edge.
+const clearance = 1.0
+
 // Two positions of a joint can be told apart if they're drawn this many centimeters apart.
 // The spine needs more, since its bend is spread along a curve and makes no corner.
 table smallest_difference(kind: JointKind) -> F64 {
@@ -30,13 +33,13 @@ pub fn as_seen(point: Vector) -> Vector {
 }
 
 // How near the audience this bone's surface is at a spot, or none if it isn't drawn there.
-fn surface_at(bone: Bone, spot: Point) -> F64? {
+fn surface_at(bone: Bone, spot: Point, margin: F64 = 0.0) -> F64? {
   (start, end) = (as_seen(bone.start), as_seen(bone.end()))
   var nearest: F64? = none
   for step in 0..=16 {
     fraction = F64(step) / 16.0
     center = start.mix(end, fraction)
-    room = bone.radius(fraction).powi(2) - (spot - center.xy()).length_squared()
+    room = (bone.radius(fraction) + margin).powi(2) - (spot - center.xy()).length_squared()
     if room < 0.0 { continue }
     depth = center.z + room.sqrt()
     nearest = max(depth, nearest else depth)
@@ -54,19 +57,23 @@ pub fn bone_at(body: Skeleton, spot: Point) -> Bone? {
 // Whether nothing hides the joint, or the part that shows which way it's bent.
 fn is_uncovered(body: Skeleton, joint: Joint) -> Bool {
   hinge = body.hinge(joint)
-  at_pivot = bone_at(body, as_seen(hinge.pivot()).xy()) else return false
-  is_own_flesh =
-    at_pivot == hinge.above or at_pivot == hinge.below or encloses(at_pivot.part, joint.kind)
-  is_own_flesh and is_end_uncovered(body, hinge.pointer)
+  (pivot, limb) = (as_seen(hinge.pivot()), hinge.pointer)
+  end = as_seen(limb.along(0.7))
+  other_flesh = body.bones.filter(
+    bone => bone != hinge.above and bone != hinge.below and not encloses(bone.part, joint.kind)
+  )
+
+  // A thigh that points at the audience is behind its own knee, where it shares its flesh with the
+  // shin, and either may be painted on top. So the shin counts as another limb.
+  other_limbs = body.bones.filter(bone => bone.handle() != limb.handle())
+
+  not other_flesh.any(bone => hides(bone, pivot))
+    and not other_limbs.any(bone => hides(bone, end))
+    and bone_at(body, end.xy()) == limb
 }
 
-// A thigh that points at the audience is behind its own knee, where it shares its flesh with the
-// shin, and either may be painted on top. So any other limb in front of the point hides it.
-fn is_end_uncovered(body: Skeleton, limb: Bone) -> Bool {
-  point = as_seen(limb.along(0.7))
-  if bone_at(body, point.xy()) != limb { return false }
-  others = body.bones.filter(bone => bone.handle() != limb.handle())
-  others.filter_map(bone => surface_at(bone, point.xy())).all(depth => depth <= point.z)
+fn hides(bone: Bone, seen: Vector) -> Bool {
+  surface_at(bone, seen.xy(), margin: clearance) is some(depth) and depth > seen.z
 }
 
 // The spine and the hips lie inside her, so seeing the flesh around them counts as seeing them.

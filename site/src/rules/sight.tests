@@ -25,7 +25,7 @@ test "a shin that's folded behind its thigh is only clear from the side" {
 test "a thigh doesn't show once it has turned behind its own knee" {
   kick = pose_of([(:left_hip, :back), (:left_knee, :folded)])
   facings = [-55.0, -45.0, -35.0, -25.0, -15.0].map(yaw => Facing { yaw, tilt: 180.0 })
-  expect facings.map(it => is_clear(kick, it, :left_hip)) == [true, true, true, false, false]
+  expect facings.map(it => is_clear(kick, it, :left_hip)) == [true, true, false, false, false]
 }
 
 test "a joint in plain view isn't clear if another position would look the same" {

@@ -10,7 +10,7 @@ pub table City | label: Str | bends: Int | yaw: F64 | tilt: F64 | mannequin_yaw:
   istanbul | "Istanbul" | 6 | 140.0 | 0.0   | 50.0   | 2
   cairo    | "Cairo"    | 4 | 45.0  | -90.0 | -45.0  | 2
   kyoto    | "Kyoto"    | 4 | 145.0 | 180.0 | 55.0   | 2
-  new_york | "New York" | 7 | 35.0  | 180.0 | -55.0  | 3
+  new_york | "New York" | 7 | 150.0 | 180.0 | 60.0   | 3
 }
 
 pub table billing(city: City) -> Str {
