@@ -1,7 +1,7 @@
 // A joint that nothing covers is still no use if it's out of the picture.
-import test_tabs { BrowserTab, TestColor, css, wait }
+import test_tabs { BrowserTab, TestColor, css, open_blank_tab, wait }
 import ./motion { Motion }
-import ./playing { build, open_game, positions }
+import ./playing { build, known_pose, open_game, positions }
 import ./rules/pose { every_pose }
 import ./rules/puzzle { Puzzle }
 import ./rules/round { Round }
@@ -106,6 +106,14 @@ test "a phone shows her while she demonstrates, whichever way it's held" with te
   box = tab.bounding_box(css("canvas"))
   expect shows_her(tab)
   expect 0.0 <= box.x <= F64(width) - box.width and 0.0 <= box.y <= F64(height) - box.height
+}
+
+test "a phone that's held sideways opens with the foot of the stage in view" with test_tabs {
+  tab = open_blank_tab()
+  tab.resize(844, 390)
+  tab.visit(known_pose)
+  box = tab.bounding_box(css("canvas"))
+  expect box.y + box.height <= 390.0
 }
 
 test "on a phone, a tap takes the joint that's drawn under the finger" with test_tabs {
