@@ -1,0 +1,35 @@
+// How the stage and the panel share the window.
+import test_tabs { BoundingBox, BrowserTab, css, open_blank_tab }
+import ./playing { known_pose }
+
+with test_tabs
+
+// Phones that are held both ways, and a laptop with a short window and a full one.
+const windows = [(320, 568), (480, 320), (568, 320), (844, 390), (1100, 500), (1280, 800)]
+
+fn open_in(size: (Int, Int)) -> BrowserTab {
+  tab = open_blank_tab()
+  tab.set_frame_rate(1)
+  tab.resize(size.0, size.1)
+  tab.visit(known_pose)
+  tab
+}
+
+fn is_inside(box: BoundingBox, size: (Int, Int)) -> Bool {
+  0.0 <= box.x <= F64(size.0) - box.width and 0.0 <= box.y <= F64(size.1) - box.height
+}
+
+test "the whole stage is in the window at every step of a round" {
+  set_time_limit(180s)
+  size = each(windows)
+  tab = open_in(size)
+  steps = [
+    "Drop the curtain", "Right knee: Folded", "Peek (1 free)", "Back to the mannequin",
+    "Close the lid", "Skip to the verdict", "Kyoto, 0 of 3 stars", "Drop the curtain",
+  ]
+  for step in steps {
+    box = tab.bounding_box(css("canvas"))
+    expect is_inside(box, size) and min(box.width, box.height) >= 140.0
+    tab.click(step)
+  }
+}
