@@ -21,7 +21,6 @@ body { background: var(--night); }
   gap: 0.75rem;
   max-width: 100rem;
   height: 100dvh;
-  min-height: 40rem;
   max-height: 62rem;
   margin-inline: auto;
   padding: 0.9rem 1.25rem 1.25rem;
@@ -53,7 +52,7 @@ canvas { width: 100%; height: 100%; border-radius: 14px; box-shadow: 0 0 0 1px v
   display: flex;
   flex-direction: column;
   gap: 0.7rem;
-  padding: 1.1rem;
+  padding: 1.1rem 1.1rem 0;
   overflow-y: auto;
   border: 1px solid var(--line);
   border-radius: 14px;
@@ -63,7 +62,18 @@ canvas { width: 100%; height: 100%; border-radius: 14px; box-shadow: 0 0 0 1px v
 
 .panel p, .panel h2, h1 { margin-block: 0; }
 .panel h2 { font: 700 1.7rem/1.15 var(--font-heading); outline: none; }
-.panel footer { display: grid; gap: 0.5rem; margin-top: auto; }
+
+.panel footer {
+  position: sticky;
+  bottom: 0;
+  display: grid;
+  gap: 0.5rem;
+  margin-top: auto;
+  padding-block: 0.4rem 1.1rem;
+  background: var(--panel);
+}
+
+.panel .joints + footer { position: static; }
 .panel .primary { min-height: 2.9rem; font-size: 1.05rem; font-weight: 700; }
 .muted { color: var(--faint); }
 
@@ -171,28 +181,30 @@ dialog.help { width: 50rem; max-width: calc(100vw - 2rem); background: var(--pan
 /* Toasts keep clear of the main button. */
 .toasts { --toasts-inset: 4rem 1rem auto auto; }
 
-/* On a phone, the stage stays in view while the controls scroll under it. */
+/* Small windows */
 
 @media (max-width: 52rem), (max-height: 30rem) {
-  .show { height: auto; min-height: 100dvh; max-height: none; gap: 0.5rem; padding: 0.5rem; }
+  .show { gap: 0.5rem; padding: 0.5rem; }
   .show > header { gap: 0; }
   .total { display: none; }
   .itinerary { gap: 0.25rem; }
   .itinerary button { flex-direction: column; padding: 0.2rem; font-size: 0.8rem; }
-  main { grid-template-columns: minmax(0, 1fr) 21rem; align-items: start; gap: 0.5rem; }
-  canvas { position: sticky; top: 0; z-index: 1; height: 90svh; }
-  .panel { gap: 0.4rem; padding: 0.7rem; overflow: visible; }
+  main { grid-template-columns: minmax(0, 1fr) 21rem; gap: 0.5rem; }
+  .panel { gap: 0.4rem; padding: 0.7rem 0.7rem 0; }
   .panel h2 { font-size: 1.3rem; }
   .billing { font-size: 1.05rem; }
   .count { padding-block: 0.3rem; }
   .count strong { font-size: 1.8rem; }
   .joint button { padding: 0; font-size: min(0.85rem, 3.5vw); }
-  .panel footer { position: sticky; bottom: 0; padding-block: 0.4rem; background: var(--panel); }
-  .panel .joints + footer { position: static; }
+  .panel footer { padding-bottom: 0.7rem; }
 }
 
-@media (max-width: 52rem) and (orientation: portrait) {
+/* With no room for the controls beside it, the stage stays in view while they scroll under it. */
+
+@media (max-width: 52rem) and (orientation: portrait), (max-width: 32rem) {
+  .show { height: auto; min-height: 100dvh; max-height: none; }
   .itinerary { grid-template-columns: repeat(4, 1fr); }
-  main { grid-template: auto 1fr / minmax(0, 1fr); align-items: stretch; }
-  canvas { height: min(95vw, 44svh); }
+  main { grid-template: auto 1fr / minmax(0, 1fr); }
+  canvas { position: sticky; top: 0; z-index: 1; height: min(95vw, 44svh); }
+  .panel { overflow: visible; }
 }

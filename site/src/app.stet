@@ -24,7 +24,8 @@ view Page() {
     <Itinerary/>
     <main>
       <Stage/>
-      <section class="panel">
+      // The key has each phase begin at the top of a panel that scrolls.
+      <section class="panel" key={game.round.phase}>
         match game.round.phase {
           :studying => <Study/>
           :building => <Build/>

@@ -13,7 +13,7 @@ import ./scene { Figure, Scene }
 // Phones that are held both ways, each side of the change to a wide shot, and large windows.
 const canvases = [
   (304.0, 250.0), (374.0, 370.0), (208.0, 288.0), (484.0, 351.0), (559.0, 250.0), (560.0, 850.0),
-  (866.0, 670.0), (1200.0, 510.0),
+  (866.0, 670.0), (1200.0, 510.0), (208.0, 222.0), (464.0, 141.0),
 ]
 
 // The canvases on which some of the figure would be cut off.
