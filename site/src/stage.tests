@@ -33,3 +33,11 @@ test "the whole stage is in the window at every step of a round" {
     tab.click(step)
   }
 }
+
+test "going back up to the spine's buttons brings them out from under the stage" {
+  tab = open_in((320, 480))
+  tab.click("Drop the curtain")
+  tab.focus("Peek (1 free)")
+  tab.press_in("Left elbow: Straight", "shift+tab")
+  expect not tab.bounding_box("Spine: Right").overlaps(tab.bounding_box(css("canvas")))
+}
