@@ -1,6 +1,7 @@
 // How the stage and the panel share the window.
 import test_tabs { BoundingBox, BrowserTab, css, open_blank_tab }
 import ./playing { known_pose }
+import ./rules/pose { Joint }
 
 with test_tabs
 
@@ -40,4 +41,17 @@ test "going back up to the spine's buttons brings them out from under the stage"
   tab.focus("Peek (1 free)")
   tab.press_in("Left elbow: Straight", "shift+tab")
   expect not tab.bounding_box("Spine: Right").overlaps(tab.bounding_box(css("canvas")))
+}
+
+test "a joint's button can be seen whenever it has the focus" {
+  set_time_limit(180s)
+  size = each(windows)
+  tab = open_in(size)
+  tab.click("Drop the curtain")
+  for joint in Joint.all + Joint.all.reversed() {
+    tab.press_in("{joint.label}: Straight", "tab")
+    box = tab.bounding_box(css(":focus"))
+    middle = BoundingBox { ..box, y: box.y + box.height / 4.0, height: box.height / 2.0 }
+    expect is_inside(middle, size) and not middle.overlaps(tab.bounding_box(css("canvas")))
+  }
 }
