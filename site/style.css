@@ -202,9 +202,11 @@ dialog.help { width: 50rem; max-width: calc(100vw - 2rem); background: var(--pan
 /* With no room for the controls beside it, the stage stays in view while they scroll under it. */
 
 @media (max-width: 52rem) and (orientation: portrait), (max-width: 32rem) {
+  /* The padding is a row taller than the stage, so that even a half covered button scrolls out. */
+  html { --stage-height: min(95vw, 44svh); scroll-padding-top: calc(var(--stage-height) + 2.5rem); }
   .show { height: auto; min-height: 100dvh; max-height: none; }
   .itinerary { grid-template-columns: repeat(4, 1fr); }
   main { grid-template: auto 1fr / minmax(0, 1fr); }
-  canvas { position: sticky; top: 0; z-index: 1; height: min(95vw, 44svh); }
+  canvas { position: sticky; top: 0; z-index: 1; height: var(--stage-height); }
   .panel { overflow: visible; }
 }
