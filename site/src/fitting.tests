@@ -139,3 +139,15 @@ test "a double click on the way back from a peek doesn't close the lid" with tes
   tab.double_click("Back to the mannequin")
   expect heading(tab) == "Bend the mannequin"
 }
+
+test "a press on Skip that comes just too late doesn't throw the verdict away" with test_tabs {
+  set_time_limit(120s)
+  tab = open_game()
+  build(tab, ["Spine: Left"])
+  tab.click("Close the lid")
+  tab.hover("Skip to the verdict")
+  wait(5200ms)
+  tab.pointer_down()
+  tab.pointer_up()
+  expect heading(tab) == "The lid won't shut"
+}
