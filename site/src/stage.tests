@@ -1,6 +1,6 @@
 // How the stage and the panel share the window.
-import test_tabs { BoundingBox, BrowserTab, css, open_blank_tab }
-import ./playing { known_pose }
+import test_tabs { BoundingBox, BrowserTab, css, open_blank_tab, wait }
+import ./playing { heading, known_pose, right_answer }
 import ./rules/pose { Joint }
 
 with test_tabs
@@ -53,5 +53,21 @@ test "a joint's button can be seen whenever it has the focus" {
     box = tab.bounding_box(css(":focus"))
     middle = BoundingBox { ..box, y: box.y + box.height / 4.0, height: box.height / 2.0 }
     expect is_inside(middle, size) and not middle.overlaps(tab.bounding_box(css("canvas")))
+  }
+}
+
+// The verdict is the only change to the page that doesn't wait for the player.
+test "the verdict puts no button where the player may be about to press another" {
+  set_time_limit(5m)
+  tab = open_in(each(windows))
+  answer = each(right_answer, ["Spine: Left"])
+  for step in ["Drop the curtain"] + answer + ["Close the lid"] { tab.click(step) }
+  before = tab.bounding_boxes(css(".panel button"))
+
+  // A frame moves the reveal on by a quarter of a second at most.
+  wait(21s)
+  expect heading(tab) != "Will she fit?"
+  for box in tab.bounding_boxes(css(".panel button")) {
+    expect not before.any(it => it.overlaps(box))
   }
 }
