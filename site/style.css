@@ -115,6 +115,9 @@ canvas { width: 100%; height: 100%; border-radius: 14px; box-shadow: 0 0 0 1px v
 .tools { display: flex; gap: 0.3rem; }
 .tools > :first-child { flex: 1; background: var(--line); }
 
+.suspense { display: flex; flex-wrap: wrap; align-items: center; gap: 0.7rem 0.3rem; padding-bottom: 0.7rem; }
+.suspense button { margin-inline-start: auto; padding-inline: 0.6rem; background: var(--line); font-size: 0.85rem; }
+
 .mistakes { display: grid; gap: 0.35rem; margin: 0; padding: 0; list-style: none; }
 
 .mistakes li {
@@ -209,4 +212,10 @@ dialog.help { width: 50rem; max-width: calc(100vw - 2rem); background: var(--pan
   main { grid-template: auto 1fr / minmax(0, 1fr); }
   canvas { position: sticky; top: 0; z-index: 1; height: var(--stage-height); }
   .panel { overflow: visible; }
+}
+
+/* Here the verdict's buttons would cover the verdict. */
+
+@media (max-width: 32rem) and (max-height: 30rem) {
+  .panel .summary ~ footer { position: static; }
 }

@@ -11,12 +11,13 @@ table headline(verdict: Verdict) -> Str {
   :jammed   => "The lid won't shut"
 }
 
+// The verdict can come at any moment, so this button keeps away from where the verdict's will be.
 pub view Suspense() {
-  <h2 tabindex="-1" autofocus>"Will she fit?"</h2>
-  <p class="billing">"A drum roll, please, as the two of them turn to face the same way…"</p>
-  <footer>
-    <button class="primary" on.click={game.skip_reveal()}>"Skip to the verdict"</button>
-  </footer>
+  <div class="suspense">
+    <h2 tabindex="-1" autofocus>"Will she fit?"</h2>
+    <button on.click={game.skip_reveal()}>"Skip to the verdict"</button>
+    <p class="billing">"A drum roll, please, as the two of them turn to face the same way…"</p>
+  </div>
 }
 
 pub view Outcome() {
