@@ -5,6 +5,8 @@ import ./playing { build, color, heading, is_wood, open_game, pixel, positions }
 
 with test_tabs
 
+const left_hand = (135.0, 130.5)
+const left_hand_held_forward = (141.5, 135.5)
 const left_knee = (101.0, 56.0)
 const right_thigh = (90.0, 72.0)
 const right_knee_held_out = (68.0, 84.0)
@@ -49,6 +51,15 @@ test "a dragged limb follows the pointer, and the whole drag is one step to undo
   expect positions(tab) == "-, -, -, -, Forward, -, -"
   tab.click("Undo")
   expect positions(tab) == "-, -, -, -, -, -, -"
+}
+
+test "a hand that's dragged to a dot close by stays there" {
+  tab = ready_to_build()
+  point(tab, left_hand)
+  tab.pointer_down()
+  point(tab, left_hand_held_forward)
+  tab.pointer_up()
+  expect positions(tab) == "-, Forward, -, -, -, -, -"
 }
 
 test "an interrupted touch changes nothing, and nor does a second finger" {
