@@ -11,6 +11,10 @@ const near_joint = 16.0
 // A limb stays put until it has been pulled this far, so that a shaky tap doesn't fling it.
 const slack = 10.0
 
+// Some stops are drawn closer together than that, so less will do if the pull ends on one.
+const slack_onto_stop = 4.0
+pub const stop_radius = 5.0
+
 // A joint that's right under the pointer wins over a limb in front, so a hidden one can be reached.
 pub fn joint_at(body: Skeleton, spot: Point) -> Joint? {
   gaps = Joint.all.map(joint => (joint, (as_seen(body.hinge(joint).pivot()).xy() - spot).length()))
@@ -24,9 +28,12 @@ pub fn joint_at(body: Skeleton, spot: Point) -> Joint? {
 pub data Grip { joint: Joint, taken_at: Point, bend: Bend? = none }
 
 pub fn Grip.pull(edit self, pose: Pose, facing: Facing, spot: Point) {
-  if @bend is none and (spot - @taken_at).length() < slack { return }
-  @bend =
-    @joint.bends().min_by(bend => (tip(pose.bent(@joint, bend), facing, @joint) - spot).length())
+  gaps = @joint.bends()
+    .map(bend => (bend, (tip(pose.bent(@joint, bend), facing, @joint) - spot).length()))
+  (nearest, gap) = gaps.min_by(((_, distance)) => distance) else panic("every joint has positions")
+  is_on_new_stop = nearest != pose.at(@joint) and gap <= stop_radius
+  needed = if is_on_new_stop { slack_onto_stop } else { slack }
+  if @bend is not none or (spot - @taken_at).length() >= needed { @bend = nearest }
 }
 
 // The ends of the limb in each of its positions, which are the places that it can be pulled to.
