@@ -39,6 +39,15 @@ test "the first tap on the mannequin drops the curtain, and more click a joint r
   }
 }
 
+test "trying to turn her doesn't drop the curtain" {
+  tab = open_game()
+  point(tab, (-96.0, 80.0))
+  tab.pointer_down()
+  point(tab, right_thigh)
+  tab.pointer_up()
+  expect heading(tab) == "Study her pose"
+}
+
 test "a dragged limb follows the pointer, and the whole drag is one step to undo" {
   tab = ready_to_build()
   point(tab, right_thigh)
