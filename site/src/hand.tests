@@ -48,6 +48,23 @@ test "trying to turn her doesn't drop the curtain" {
   expect heading(tab) == "Study her pose"
 }
 
+test "the pointer only drops the curtain if it goes both down and up on the mannequin" {
+  set_time_limit(120s)
+  spots = [(left_knee, true), (left_hand, true), ((-96.0, 80.0), false), ((170.0, 30.0), false)]
+  tab = open_game()
+  for (from, starts_on_it) in spots {
+    for (to, ends_on_it) in spots {
+      point(tab, from)
+      tab.pointer_down()
+      point(tab, to)
+      tab.pointer_up()
+      has_dropped = heading(tab) == "Bend the mannequin"
+      expect has_dropped == (starts_on_it and ends_on_it)
+      if has_dropped { tab.press("p") }
+    }
+  }
+}
+
 test "a dragged limb follows the pointer, and the whole drag is one step to undo" {
   tab = ready_to_build()
   point(tab, right_thigh)
