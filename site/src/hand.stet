@@ -46,6 +46,9 @@ fn locate(event: PointerEvent) -> (Point, Joint?) {
 pub fn press(event: PointerEvent) {
   if event.button != 0 or @pointer_id is not none { return }
   (spot, found) = locate(event)
+
+  // While she's in view, a press does nothing unless it's on the mannequin.
+  if @phase == :studying and found is none { return }
   @pointer_id = event.id
   if @phase == :building and found is some(joint) { @held = Grip { joint, taken_at: spot } }
 }
