@@ -1,5 +1,5 @@
 import test_tabs { role, wait }
-import ./playing { color, heading, is_wood, open_game, positions, submit }
+import ./playing { build, color, heading, is_wood, open_game, positions, submit }
 
 with test_tabs
 
@@ -33,6 +33,20 @@ test "holding P down only peeks once" {
   tab.key_up("p")
   tab.press("p")
   expect tab.is_visible("Peek (costs a star)")
+}
+
+test "the keyboard can turn the mannequin while it's being bent" {
+  tab = open_game()
+  build(tab, [])
+
+  // This is its right hand.
+  expect is_wood(color(tab, 57.5, 106.0))
+  tab.press("d")
+  wait(600ms)
+  expect not is_wood(color(tab, 57.5, 106.0))
+  tab.press("a")
+  wait(600ms)
+  expect is_wood(color(tab, 57.5, 106.0))
 }
 
 test "after the verdict, the figures can be turned right round" {
