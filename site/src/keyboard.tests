@@ -1,5 +1,5 @@
-import test_tabs { role, wait }
-import ./playing { build, color, heading, is_wood, open_game, positions, submit }
+import test_tabs { BrowserTab, css, role, wait }
+import ./playing { build, color, heading, is_wood, known_pose, open_game, positions, submit }
 
 with test_tabs
 
@@ -47,6 +47,32 @@ test "the keyboard can turn the mannequin while it's being bent" {
   tab.press("a")
   wait(600ms)
   expect is_wood(color(tab, 57.5, 106.0))
+}
+
+// Where the mannequin's arms and body cross a line on the canvas, once it has come to rest.
+fn silhouette(tab: BrowserTab) -> List<Bool> {
+  wait(1s)
+  List.filled_by(20, step => is_wood(color(tab, 48.0 + 5.0 * F64(step), 120.0)))
+}
+
+test "in each phase that waits for the player, the keys turn the mannequin as a drag does" {
+  set_time_limit(180s)
+  (key, pixels) = each(("a", -40.0), ("d", 40.0))
+  round = ["Drop the curtain", "Left knee: Folded", "Close the lid", "Skip to the verdict"]
+  steps = round[..each(0, 1, 4)]
+
+  tab = open_game()
+  for step in steps { tab.click(step) }
+  tab.point_at(css("canvas"), 800.0, 100.0)
+  tab.pointer_down()
+  tab.point_at(css("canvas"), 800.0 + pixels, 100.0)
+  dragged = silhouette(tab)
+  tab.pointer_up()
+
+  tab.visit(known_pose)
+  for step in steps { tab.click(step) }
+  tab.press(key)
+  expect silhouette(tab) == dragged
 }
 
 test "after the verdict, the figures can be turned right round" {
