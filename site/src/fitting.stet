@@ -51,7 +51,7 @@ pub fn stage(round: Round, motion: Motion) -> Scene {
   shared = Facing { yaw: motion.viewing_yaw + motion.turn, tilt: puzzle.facing.tilt }
   progress = ease(time, turn_starts, aligned)
   hers = turning(puzzle.facing, rock_at(motion.seconds), shared, progress)
-  its = turning(puzzle.mannequin_facing, 0.0, shared, progress)
+  its = turning(puzzle.mannequin_facing, motion.turn, shared, progress)
 
   var staged = Scene.side_by_side(puzzle, motion, hers, its)
   staged.focus = staged.curtain

@@ -33,6 +33,20 @@ test "the figures turn until a right answer lines up with her, bone for bone" {
   }
 }
 
+test "a mannequin that was left turned doesn't jump, or spoil the view of the mistakes" {
+  var round = Round(Puzzle.deal(:paris, 4))
+  var motion = Motion(round)
+  round.start_building()
+  motion.turn_by(round, 30.0)
+  motion.advance(round, round.answer, 1.0)
+  round.close_lid()
+  motion.begin_reveal(round)
+  expect Scene(round, motion).stand.yaw.is_near(55.0 + 30.0, 0.001)
+
+  motion.advance(round, round.answer, finished)
+  expect Scene(round, motion).stand.yaw.is_near(best_viewing_yaw(round), 0.001)
+}
+
 test "a lone mistake's dotted line follows her own limb" {
   puzzle = Puzzle.deal(:paris, 4)
   staged = scene_at(puzzle, puzzle.target.bent(:right_hip, :back), finished)

@@ -59,7 +59,8 @@ pub fn move(event: PointerEvent) {
     @hovered = found
   } else if @pointer_id == event.id {
     if edit @held is some(held) {
-      held.pull(game.round.answer, game.round.puzzle.mannequin_facing, spot)
+      facing = game.round.puzzle.mannequin_facing.turned(game.movement.turn)
+      held.pull(game.round.answer, facing, spot)
     } else {
       game.turn(event.dx * degrees_per_pixel)
     }

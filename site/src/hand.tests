@@ -88,6 +88,19 @@ test "a hand that's dragged to a dot close by stays there" {
   expect positions(tab) == "-, Forward, -, -, -, -, -"
 }
 
+test "a limb goes to the dot that's drawn, when the keys have turned the mannequin" {
+  tab = ready_to_build()
+  for key in ["a", "a"] { tab.press(key) }
+  wait(600ms)
+  point(tab, right_thigh)
+  tab.pointer_down()
+
+  // Before the turn, the nearest dot to this was Back.
+  point(tab, (52.5, 88.0))
+  tab.pointer_up()
+  expect positions(tab) == "-, -, -, -, Out, -, -"
+}
+
 test "an interrupted touch changes nothing, and nor does a second finger" {
   tab = ready_to_build()
   (from, to) = (pixel(tab, 90.0, 72.0), pixel(tab, 68.0, 84.0))

@@ -15,8 +15,8 @@ pub const commands: List<Command<Action>> = [
   Command { id: :click(:right_knee), label: "Bend the right knee", keys: "7" },
   Command { id: :peek, label: "Drop the curtain, or peek", keys: "p" },
   Command { id: :take_back, label: "Undo", keys: "mod+z" },
-  Command { id: :turn(-20.0), label: "Turn left, after the verdict", keys: "a" },
-  Command { id: :turn(20.0), label: "Turn right, after the verdict", keys: "d" },
+  Command { id: :turn(-20.0), label: "Turn the mannequin left", keys: "a" },
+  Command { id: :turn(20.0), label: "Turn the mannequin right", keys: "d" },
 ]
 
 var listener = shortcuts.Listener()
@@ -30,6 +30,6 @@ pub fn press(event: KeyEvent) {
     :click(joint) => game.click(joint)
     :peek => if game.round.phase == :studying { game.start_building() } else { game.peek() }
     :take_back => game.take_back()
-    :turn(degrees) => if game.has_verdict { game.turn(degrees) }
+    :turn(degrees) => game.turn(degrees)
   }
 }

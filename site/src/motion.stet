@@ -54,6 +54,7 @@ pub fn Motion.stop_turning(edit self) {
 
 pub fn Motion.begin_reveal(edit self, round: Round) {
   @viewing_yaw = fitting.best_viewing_yaw(round)
+  @turn_goal = 0.0
 }
 
 pub fn Motion.has_verdict(self) -> Bool { @reveal_seconds >= fitting.finished }
