@@ -84,3 +84,11 @@ test "a copied link shows a friend the same pose" {
   expect friend.count(css(".mistakes li")) >= 3
   expect friend.texts(css(".mistakes li")) == tab.texts(css(".mistakes li"))
 }
+
+test "a reload after a miss doesn't deal the pose whose answer was just shown" {
+  tab = open_game()
+  missed = tab.name_of(css("canvas"))
+  submit(tab, ["Spine: Left"])
+  tab.reload()
+  expect tab.name_of(css("canvas")) != missed
+}
