@@ -1,5 +1,5 @@
 import test_tabs { BrowserTab, css, wait }
-import ./playing { build, heading, open_game, positions, right_answer, submit }
+import ./playing { build, heading, known_pose, open_game, positions, right_answer, submit }
 
 with test_tabs
 
@@ -91,4 +91,21 @@ test "a reload after a miss doesn't deal the pose whose answer was just shown" {
   submit(tab, ["Spine: Left"])
   tab.reload()
   expect tab.name_of(css("canvas")) != missed
+}
+
+test "a link stays in the address until its round ends, however that happens" {
+  set_time_limit(180s)
+  link = each(known_pose, "/?city=paris", "/?pose=4")
+  endings: List<List<Text>> = [
+    ["Close the lid"],
+    right_answer + ["Close the lid"],
+    ["Kyoto, 0 of 3 stars"],
+  ]
+  ending = each(endings)
+
+  tab = open_game(link)
+  build(tab, ["Spine: Left"])
+  expect tab.address() == link
+  for step in ending { tab.click(step) }
+  expect tab.address() == "/"
 }
