@@ -69,6 +69,7 @@ pub fn close_lid() {
   if @round.phase != :building { return }
   @round.close_lid()
   @movement.begin_reveal(@round)
+  forget_link()
 
   @before_reveal = @saved.value
   (city, stars) = (@round.puzzle.city, @round.stars_won())
@@ -86,10 +87,11 @@ fn play_in(city: City) {
   @movement = Motion(@round)
   @history.clear()
   @before_reveal = none
-
-  // The address may name the pose that has just been left.
-  if router.query("pose") is not none { router.replace("/") }
+  forget_link()
 }
+
+// Once a link's round is over, a reload mustn't go back to it.
+fn forget_link() { router.replace("/") }
 
 pub fn play_again() { play_in(@round.puzzle.city) }
 
