@@ -26,6 +26,8 @@ pub type Puzzle {
 // Returns none if the pose would be unfair or impossible, or doesn't suit the city.
 // With `is_flipped`, both figures are turned to the other side of the house.
 pub fn Puzzle.of(city: City, target: Pose, is_flipped: Bool = false) -> Puzzle? {
+  claim if result is some(puzzle) { puzzle.city == city and puzzle.target == target }
+
   sign = if is_flipped { -1.0 } else { 1.0 }
   facing = Facing { yaw: city.yaw * sign, tilt: city.tilt }
 

@@ -16,6 +16,7 @@ pub type Round {
 
 pub fn Round.new(take puzzle: Puzzle) -> Round {
   claim result.phase == :studying and result.peeks == 0 and result.answer == Pose.straight()
+  claim identical(result.puzzle, puzzle)
 
   Round { puzzle }
 }
@@ -43,7 +44,7 @@ pub fn Round.peek(edit self) {
 }
 
 pub fn Round.set_answer(edit self, answer: Pose) {
-  // Nobody can copy her while she's in view, or mend an answer that has been judged.
+  // Nobody can build while they're studying her, or mend an answer that has been judged.
   claim @answer == if @phase == :building { answer } else { old @answer }
   claim identical(self, Round { ..old self, answer: @answer })
 

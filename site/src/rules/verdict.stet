@@ -56,6 +56,9 @@ pub fn mistakes(target: Pose, answer: Pose) -> List<Mistake> {
 
   claim every found in result { mistake_at(target, answer, found.joint) == found }
 
+  // The page gives this list's size as the number of wrong joints.
+  claim result.size == Joint.all.count(joint => answer.at(joint) != target.at(joint))
+
   Joint.all.filter_map(joint => mistake_at(target, answer, joint))
 }
 
