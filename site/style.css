@@ -73,7 +73,11 @@ canvas { width: 100%; height: 100%; border-radius: 14px; box-shadow: 0 0 0 1px v
   background: var(--panel);
 }
 
-.panel .joints + footer { position: static; }
+/* The footer stays in view while the joints' buttons scroll under it. The padding is a row taller
+   than the footer, so that even a half covered button scrolls out when it gets the focus. */
+html:has(.joints) { --footer-room: 9.5rem; }
+.panel { scroll-padding-bottom: var(--footer-room); }
+
 .panel .primary { min-height: 2.9rem; font-size: 1.05rem; font-weight: 700; }
 .muted { color: var(--faint); }
 
@@ -112,6 +116,7 @@ canvas { width: 100%; height: 100%; border-radius: 14px; box-shadow: 0 0 0 1px v
 .joint button[aria-pressed="true"] { background: #7df0dc; color: var(--night); }
 .joint button:first-child[aria-pressed="true"] { background: var(--line); color: var(--cream); }
 
+.lid { display: grid; }
 .tools { display: flex; gap: 0.3rem; }
 .tools > :first-child { flex: 1; background: var(--line); }
 
@@ -207,11 +212,21 @@ dialog.help { width: 50rem; max-width: calc(100vw - 2rem); background: var(--pan
 @media (max-width: 52rem) and (orientation: portrait), (max-width: 32rem) {
   /* The padding is a row taller than the stage, so that even a half covered button scrolls out. */
   html { --stage-height: min(95vw, 44svh); scroll-padding-top: calc(var(--stage-height) + 2.5rem); }
+  html { scroll-padding-bottom: var(--footer-room); }
   .show { height: auto; min-height: 100dvh; max-height: none; }
   .itinerary { grid-template-columns: repeat(4, 1fr); }
   main { grid-template: auto 1fr / minmax(0, 1fr); }
   canvas { position: sticky; top: 0; z-index: 1; height: var(--stage-height); }
   .panel { overflow: visible; }
+}
+
+/* With no room for the whole footer, only "Close the lid" stays in view. */
+
+@media (max-height: 22rem), (max-width: 32rem) and (max-height: 30rem) {
+  html:has(.joints) { --footer-room: 5rem; }
+  .panel .joints + footer { display: contents; }
+  .panel .lid { position: sticky; bottom: 0; padding-block: 0.25rem; background: var(--panel); }
+  .panel .lid .primary { min-height: 2.2rem; }
 }
 
 /* Here the verdict's buttons would cover the verdict. */

@@ -6,7 +6,9 @@ import ./rules/pose { Joint }
 with test_tabs
 
 // Phones that are held both ways, and a laptop with a short window and a full one.
-const windows = [(320, 568), (480, 320), (568, 320), (844, 390), (1100, 500), (1280, 800)]
+const windows = [
+  (320, 568), (390, 800), (480, 320), (568, 320), (844, 390), (1100, 500), (1280, 800),
+]
 
 fn open_in(size: (Int, Int)) -> BrowserTab {
   tab = open_blank_tab()
@@ -54,6 +56,29 @@ test "a joint's button can be seen whenever it has the focus" {
     middle = BoundingBox { ..box, y: box.y + box.height / 4.0, height: box.height / 2.0 }
     expect is_inside(middle, size) and not middle.overlaps(tab.bounding_box(css("canvas")))
   }
+}
+
+// Walks the focus through this many buttons and back, from the first of the spine's.
+fn expect_lid_in_view_and_clear_of_focus(tab: BrowserTab, size: (Int, Int), buttons: Int) {
+  expect is_inside(tab.bounding_box("Close the lid"), size)
+  tab.focus("Spine: Straight")
+  for key in ["tab", "shift+tab"] {
+    for _ in 1..buttons {
+      tab.press(key)
+      focused = tab.bounding_box(css(":focus"))
+      covers = tab.bounding_boxes(css("canvas, footer > :not(:focus-within)"))
+      expect is_inside(focused, size) and not covers.any(box => box.overlaps(focused))
+      expect is_inside(tab.bounding_box("Close the lid"), size)
+    }
+  }
+}
+
+test "while building, Close the lid stays in view and never covers the focus" {
+  set_time_limit(5m)
+  size = each(windows)
+  tab = open_in(size)
+  for key in ["p", "1"] { tab.press(key) }
+  expect_lid_in_view_and_clear_of_focus(tab, size, buttons: 27 + 3)
 }
 
 // The verdict is the only change to the page that doesn't wait for the player.

@@ -19,9 +19,11 @@ pub view Build() {
       <button class="ghost" disabled={not game.can_undo} on.click={game.take_back()}>"Undo"</button>
       <button class="ghost" disabled={@bent == 0} on.click={game.straighten()}>"Reset"</button>
     </div>
-    <button class="primary" disabled={@bent == 0} on.click={game.close_lid()}>
-      "Close the lid"
-    </button>
+    <div class="lid">
+      <button class="primary" disabled={@bent == 0} on.click={game.close_lid()}>
+        "Close the lid"
+      </button>
+    </div>
   </footer>
 }
 
