@@ -79,6 +79,9 @@ html:has(.joints) { --footer-room: 9.5rem; }
 .panel { scroll-padding-bottom: var(--footer-room); }
 
 .panel .primary { min-height: 2.9rem; font-size: 1.05rem; font-weight: 700; }
+.panel .second { padding-inline: 0.6rem; background: var(--line); font-size: 0.85rem; }
+.panel .choice { grid-template-columns: minmax(min-content, 1fr) auto; }
+.choice .second { line-height: 1.15; white-space: normal; }
 .muted { color: var(--faint); }
 
 .billing { color: var(--gold); font: italic 1.2rem/1.35 var(--font-heading); }
@@ -119,6 +122,8 @@ html:has(.joints) { --footer-room: 9.5rem; }
 .lid { display: grid; }
 .tools { display: flex; gap: 0.3rem; }
 .tools > :first-child { flex: 1; background: var(--line); }
+
+.rehearsal { display: flex; align-items: center; justify-content: space-between; }
 
 .suspense { display: flex; flex-wrap: wrap; align-items: center; gap: 0.7rem 0.3rem; padding-bottom: 0.7rem; }
 .suspense button { margin-inline-start: auto; padding-inline: 0.6rem; background: var(--line); font-size: 0.85rem; }
@@ -213,6 +218,9 @@ dialog.help { width: 50rem; max-width: calc(100vw - 2rem); background: var(--pan
   /* The padding is a row taller than the stage, so that even a half covered button scrolls out. */
   html { --stage-height: min(95vw, 44svh); scroll-padding-top: calc(var(--stage-height) + 2.5rem); }
   html { scroll-padding-bottom: var(--footer-room); }
+
+  /* Two figures side by side need less height, which leaves more for the controls. */
+  html:has(.wide-shot) { --stage-height: min(60vw, 44svh); }
   .show { height: auto; min-height: 100dvh; max-height: none; }
   .itinerary { grid-template-columns: repeat(4, 1fr); }
   main { grid-template: auto 1fr / minmax(0, 1fr); }

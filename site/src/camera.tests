@@ -41,7 +41,7 @@ fn expect_her_in_view(round: Round, edit motion: Motion) {
   }
 }
 
-test "in every puzzle, all of her is in the picture as she rocks, and again for a peek" {
+test "in every puzzle, all of her is in the picture as she rocks, for a peek and in a rehearsal" {
   set_time_limit(5m)
   for puzzle in every_puzzle() {
     var round = Round(puzzle)
@@ -52,6 +52,14 @@ test "in every puzzle, all of her is in the picture as she rocks, and again for 
     motion.advance(round, round.answer, 5.0)
     round.peek()
     motion.advance(round, round.answer, 1.0)
+    expect_her_in_view(round, edit motion)
+
+    // This rehearsal begins before the curtain has had time to rise.
+    round.start_building()
+    motion.advance(round, round.answer, 5.0)
+    round.peek()
+    expect round.rehearse()
+    motion.begin_rehearsal(round)
     expect_her_in_view(round, edit motion)
   }
 }
@@ -74,6 +82,23 @@ test "the mannequin is in the picture in every pose, and both are when a miss is
     judged = Scene(round, motion)
     expect cropping(judged.mannequin, judged.focus) == []
     expect cropping(judged.her, judged.focus) == []
+  }
+}
+
+test "in a rehearsal, the mannequin is in the picture in every pose, however it's turned" {
+  set_time_limit(5m)
+  puzzles = City.all.flat_map(city => [0, 999999].map(seed => Puzzle.deal(city, seed)))
+  for index, answer in every_pose() {
+    var round = Round(puzzles[index % puzzles.size])
+    expect round.rehearse()
+    round.set_answer(answer)
+    var motion = Motion(round)
+    for degrees in [-30.0, 30.0, 30.0] {
+      motion.turn_by(round, degrees)
+      motion.advance(round, answer, 1.0)
+      staged = Scene(round, motion)
+      expect cropping(staged.mannequin, staged.focus) == []
+    }
   }
 }
 

@@ -48,6 +48,14 @@ pub fn start_building() { @round.start_building() }
 
 pub fn peek() { @round.peek() }
 
+pub fn rehearse() {
+  if not @round.rehearse() { return }
+  @movement.begin_rehearsal(@round)
+  @history.clear()
+  @before_reveal = none
+  forget_link()
+}
+
 pub fn bend(joint: Joint, position: Bend) { change_answer(@round.answer.bent(joint, position)) }
 
 pub fn click(joint: Joint) { bend(joint, @round.answer.next_bend(joint)) }
@@ -90,7 +98,7 @@ fn play_in(city: City) {
   forget_link()
 }
 
-// Once a link's round is over, a reload mustn't go back to it.
+// Once a link's try for stars is over, a reload mustn't go back to it.
 fn forget_link() { router.replace("/") }
 
 pub fn play_again() { play_in(@round.puzzle.city) }

@@ -1,9 +1,7 @@
-import test_tabs { BrowserTab, css, wait }
-import ./playing { build, heading, known_pose, open_game, positions, right_answer, submit }
+import test_tabs { css, wait }
+import ./playing { build, current_city, heading, known_pose, open_game, positions, right_answer, submit }
 
 with test_tabs
-
-fn current_city(tab: BrowserTab) -> Text { tab.name_of(css(".itinerary [aria-current=true]")) }
 
 test "a win earns its stars, and the tour moves on" {
   tab = open_game()

@@ -79,6 +79,25 @@ test "a dragged limb follows the pointer, and the whole drag is one step to undo
   expect positions(tab) == "-, -, -, -, -, -, -"
 }
 
+test "in a rehearsal, a tap and a drag bend the mannequin, and the stage turns it" {
+  tab = open_game()
+  tab.click("Rehearse this pose")
+  tap(tab, left_knee)
+  point(tab, right_thigh)
+  tab.pointer_down()
+  point(tab, right_knee_held_out)
+  tab.pointer_up()
+  expect positions(tab) == "-, -, -, -, Out, Half bent, -"
+
+  wait(600ms)
+  expect is_wood(color(tab, 57.5, 106.0))
+  point(tab, (150.0, 30.0))
+  tab.pointer_down()
+  point(tab, (190.0, 30.0))
+  wait(600ms)
+  expect not is_wood(color(tab, 57.5, 106.0))
+}
+
 test "a hand that's dragged to a dot close by stays there" {
   tab = ready_to_build()
   point(tab, left_hand)

@@ -35,7 +35,7 @@ pub fn Motion.advance(edit self, round: Round, shown: Pose, seconds: F64) {
   @posture = @posture.toward(Posture.of(shown), closing)
   @turn += (@turn_goal - @turn) * closing
 
-  direction = if round.phase == :building { 1.0 } else { -1.0 }
+  direction = if round.phase == :building and not round.is_rehearsal { 1.0 } else { -1.0 }
   @curtain = (@curtain + direction * seconds / seconds_to_draw_curtain).clamp(0.0, 1.0)
 }
 
@@ -50,6 +50,11 @@ pub fn Motion.turn_by(edit self, round: Round, degrees: F64) {
 // Until the verdict, the mannequin springs back when it's let go.
 pub fn Motion.stop_turning(edit self) {
   if not @has_verdict() { @turn_goal = 0.0 }
+}
+
+// Any curtain or reveal goes at once, and she carries on rocking.
+pub fn Motion.begin_rehearsal(edit self, round: Round) {
+  self = Motion { ..Motion(round), seconds: @seconds }
 }
 
 pub fn Motion.begin_reveal(edit self, round: Round) {

@@ -55,3 +55,22 @@ pub fn submit(tab: BrowserTab, bends: [Text]) {
 }
 
 pub fn heading(tab: BrowserTab) -> Text { tab.texts(css("h2")).join("") }
+
+pub fn rehearse(tab: BrowserTab, bends: [Text]) {
+  tab.click("Rehearse this pose")
+  for bend in bends { tab.click(bend) }
+}
+
+pub fn hear_verdict(tab: BrowserTab) {
+  tab.click("Close the lid")
+  tab.click("Skip to the verdict")
+}
+
+pub fn current_city(tab: BrowserTab) -> Text {
+  tab.name_of(css(".itinerary [aria-current=true]"))
+}
+
+// Her bends, as a screen reader is told them while she's studied.
+pub fn her_pose(tab: BrowserTab) -> Text {
+  tab.name_of(css("canvas")).cut_text("Spine").1 else panic("she should be in view")
+}

@@ -61,7 +61,9 @@ pub fn Scene.new(round: Round, motion: Motion) -> Scene {
   puzzle = round.puzzle
   hers = puzzle.facing.turned(rock_at(motion.seconds))
   its = puzzle.mannequin_facing.turned(motion.turn)
-  Scene.side_by_side(puzzle, motion, hers, its)
+  var staged = Scene.side_by_side(puzzle, motion, hers, its)
+  if round.is_rehearsal { staged.focus = 0.0 }
+  staged
 }
 
 // `active` is the joint that's held or pointed at, and `shown` is the pose as it has been dragged.

@@ -33,10 +33,11 @@ test "her turn is small, and passes every angle at which her joints were checked
 }
 
 test "the mannequin never faces her way, however hard it's turned" {
+  is_rehearsal = each(false, true)
   for city in City.all {
     for (seed, pull) in [(1, -900.0), (1, 900.0), (2, -900.0), (2, 900.0)] {
       var round = Round(Puzzle.deal(city, seed))
-      round.start_building()
+      if is_rehearsal { _ = round.rehearse() } else { round.start_building() }
       var motion = Motion(round)
       motion.turn_by(round, pull)
       expect frames(round, motion)

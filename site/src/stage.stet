@@ -37,12 +37,12 @@ fn paint(canvas: HTMLCanvasElement, pen: CanvasRenderingContext2D) {
 
 // Someone who can't see the stage is told her pose, and can play it as a game of memory.
 fn description() -> Text {
+  target = game.round.puzzle.target
+  bends = Joint.all.filter(joint => target.is_bent(joint)).map(joint => target.describe(joint))
   match game.round.phase {
-    :studying => {
-      target = game.round.puzzle.target
-      bent = Joint.all.filter(joint => target.is_bent(joint))
-      "The contortionist in her trunk. {bent.map(joint => target.describe(joint)).join(". ")}."
-    }
+    :studying => "The contortionist in her trunk. {bends.join(". ")}."
+    :building if game.round.is_rehearsal =>
+      "The mannequin on its stand, beside the contortionist. Her pose is {bends.join(". ")}."
     :building => "The mannequin on its stand, beside a curtain that hides her."
     :revealed => "The mannequin is tried against her, in her trunk."
   }
@@ -53,6 +53,7 @@ pub view Stage() {
     role="img"
     aria-label={description()}
     class="stage-{game.round.phase.name}"
+    class.wide-shot={game.round.is_rehearsal}
     class.on-joint={hand.active_joint is not none}
     on.mount={await animate(element)}
     on.pointerdown={hand.press(event)}

@@ -2,20 +2,27 @@
 import icons { Icon }
 import ../game
 import ../rules/pose { Joint }
+import ./rehearsal { RehearsalHeading }
 
 pub view Build() {
   live bent = game.round.answer.bend_count()
 
-  <h2 tabindex="-1" autofocus>"Bend the mannequin"</h2>
-  <p class="tally muted" role="status">
-    "You've bent {@bent.with_noun("joint", "joints")}. She bent {game.round.puzzle.city.bends}."
-  </p>
+  if game.round.is_rehearsal {
+    <RehearsalHeading/>
+  } else {
+    <h2 tabindex="-1" autofocus>"Bend the mannequin"</h2>
+    <p class="tally muted" role="status">
+      "You've bent {@bent.with_noun("joint", "joints")}. She bent {game.round.puzzle.city.bends}."
+    </p>
+  }
   <div class="joints">
     for joint in Joint.all { <JointControl joint={joint}/> }
   </div>
   <footer>
     <div class="tools">
-      <button on.click={game.peek()}><Icon name={icons.eye}/>{peek_label()}</button>
+      if not game.round.is_rehearsal {
+        <button on.click={game.peek()}><Icon name={icons.eye}/>{peek_label()}</button>
+      }
       <button class="ghost" disabled={not game.can_undo} on.click={game.take_back()}>"Undo"</button>
       <button class="ghost" disabled={@bent == 0} on.click={game.straighten()}>"Reset"</button>
     </div>

@@ -3,6 +3,7 @@ import ../game
 import ../paint/marks { color_of }
 import ../rules/pose { Bend }
 import ../rules/verdict { Mistake, Verdict }
+import ./rehearsal { RehearseButton }
 import ./success { Success }
 
 table headline(verdict: Verdict) -> Str {
@@ -32,7 +33,14 @@ pub view Outcome() {
       :jammed => "{@mistakes.size.with_noun("joint is", "joints are")} wrong. The dotted lines show what she did."
     }
   </p>
-  if @verdict == :fits { <Success/> } else { <Review mistakes={@mistakes}/> }
+  if game.round.is_rehearsal { <p class="muted">"That was a rehearsal, for no stars."</p> }
+  if @verdict != :fits {
+    <Review mistakes={@mistakes}/>
+  } else if game.round.is_rehearsal {
+    <footer><button class="primary" on.click={game.play_again()}>"Play for stars"</button></footer>
+  } else {
+    <Success/>
+  }
 }
 
 view Review(mistakes: [Mistake]) {
@@ -40,7 +48,12 @@ view Review(mistakes: [Mistake]) {
     for index, mistake in mistakes { <MistakeRow number={index + 1} mistake={mistake}/> }
   </ol>
   <p class="muted">"Drag the stage to turn them both."</p>
-  <footer><button class="primary" on.click={game.play_again()}>"Try a new pose"</button></footer>
+  <footer class="choice">
+    <RehearseButton/>
+    <button class="primary" on.click={game.play_again()}>
+      if game.round.is_rehearsal { "Play for stars" } else { "Try a new pose" }
+    </button>
+  </footer>
 }
 
 view MistakeRow(number: Int, mistake: Mistake) {

@@ -1,6 +1,7 @@
 // What's beside the stage while she demonstrates.
 import ../game
 import ../rules/tour { billing }
+import ./rehearsal { RehearseButton }
 
 pub view Study() {
   live city = game.round.puzzle.city
@@ -16,7 +17,9 @@ pub view Study() {
     "When the curtain falls, bend the mannequin to match."
   </p>
   <p class="muted">"Think of her left and her right. They may not be yours."</p>
-  <footer>
+  <p class="muted">"A rehearsal keeps her in view, but gives up this try's stars."</p>
+  <footer class="choice">
+    <RehearseButton/>
     <button class="primary" autofocus on.click={game.start_building()}>
       if @is_peek { "Back to the mannequin" } else { "Drop the curtain" }
     </button>

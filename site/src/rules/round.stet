@@ -1,4 +1,5 @@
 // One try at one pose: study it, rebuild it, and close the lid.
+// In a rehearsal, it's rebuilt with her in view, for no stars.
 import ./pose { Pose }
 import ./puzzle { Puzzle }
 import ./verdict { Mistake, Verdict, judge }
@@ -12,11 +13,13 @@ pub type Round {
   pub readonly answer: Pose = Pose.straight(),
   pub readonly phase: Phase = :studying,
   pub readonly peeks: Size = 0,
+  pub readonly is_rehearsal: Bool = false,
 }
+  claim not (@is_rehearsal and @phase == :studying)
 
 pub fn Round.new(take puzzle: Puzzle) -> Round {
   claim result.phase == :studying and result.peeks == 0 and result.answer == Pose.straight()
-  claim identical(result.puzzle, puzzle)
+  claim identical(result.puzzle, puzzle) and not result.is_rehearsal
 
   Round { puzzle }
 }
@@ -30,18 +33,34 @@ pub fn Round.start_building(edit self) {
 
 // Goes back for another look at her.
 pub fn Round.peek(edit self) {
-  claim if old @phase == :building {
+  claim if old @phase == :building and not old @is_rehearsal {
     @phase == :studying and @peeks == old @peeks + 1
   } else {
     identical(self, old self)
   }
 
-  claim @answer == old @answer and identical(@puzzle, old @puzzle)
+  claim identical(self, Round { ..old self, phase: @phase, peeks: @peeks })
 
-  if @phase != :building { return }
+  if @phase != :building or @is_rehearsal { return }
   @phase = :studying
   @peeks += 1
 }
+
+// Gives up this try's stars. Returns false, unless she's being studied or the answer has missed.
+pub fn Round.rehearse(edit self) -> Bool {
+  spec has_missed = old @phase == :revealed and old @answer != old @puzzle.target
+  claim result == (old @phase == :studying or has_missed)
+  claim if result { @is_rehearsing() } else { identical(self, old self) }
+  claim @answer == old @answer and identical(@puzzle, old @puzzle)
+
+  if @phase == :building or (@phase == :revealed and @verdict() == :fits) { return false }
+  @phase = :building
+  @is_rehearsal = true
+  true
+}
+
+// Whether this is a rehearsal whose lid is still open.
+pub fn Round.is_rehearsing(self) -> Bool { @is_rehearsal and @phase == :building }
 
 pub fn Round.set_answer(edit self, answer: Pose) {
   // Nobody can build while they're studying her, or mend an answer that has been judged.
@@ -74,8 +93,9 @@ pub fn Round.stars_at_stake(self) -> Stars {
 }
 
 pub fn Round.stars_won(self) -> Stars {
-  claim (result > 0) == (@phase == :revealed and @answer == @puzzle.target)
+  claim (result > 0) == (@phase == :revealed and @answer == @puzzle.target and not @is_rehearsal)
   claim result == 0 or result == @stars_at_stake()
 
+  if @is_rehearsal { return 0 }
   if @phase == :revealed and @verdict() == :fits { @stars_at_stake() } else { 0 }
 }

@@ -27,3 +27,20 @@ test "steps that are out of turn do nothing" {
   round.start_building()
   expect round.phase == :revealed and round.stars_won() == 0
 }
+
+test "a rehearsal begins while studying or after a miss, and has no peeks or stars" {
+  var round = in_paris()
+  round.start_building()
+  expect not round.rehearse()
+  round.peek()
+  expect round.rehearse()
+  round.peek()
+  expect round.is_rehearsing() and round.peeks == 1
+
+  round.close_lid()
+  expect round.rehearse()
+  round.set_answer(copy round.puzzle.target)
+  round.close_lid()
+  expect round.verdict() == :fits and round.stars_won() == 0
+  expect not round.rehearse()
+}
