@@ -12,6 +12,9 @@ live phase = game.round.phase
 // A browser only allows sound after a click or a key press, so this is made for the first note.
 var audio: AudioContext? = none
 
+// A link can open straight into a rehearsal, when it's too soon for a note.
+var is_too_soon = game.opened_as_rehearsal
+
 fn play(frequency: F64, seconds: F64, loudness: F64) {
   if not @is_on.value { return }
   if @audio is none and window.supports("AudioContext") { @audio = AudioContext() }
@@ -32,6 +35,7 @@ task click_joints {
   run while @phase == :building
   restart on hand.shown_pose
 
+  if replace(edit @is_too_soon, false) { return }
   play(1250.0, 0.03, 0.2)
   play(420.0, 0.06, 0.2)
 }

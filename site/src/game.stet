@@ -4,13 +4,14 @@ import storage
 import extra/undo
 import ./motion { Motion }
 import ./fitting
+import ./rules/deal { Deal }
 import ./rules/pose { Bend, Joint, Pose }
 import ./rules/progress { Progress }
-import ./rules/puzzle { Puzzle }
-import ./rules/round { Round }
+import ./rules/rehearsed { Rehearsed }
 import ./rules/tour { City }
 
 live saved = storage.slot("tour", Progress())
+live rehearsed = storage.slot("rehearsed", Rehearsed())
 
 // Stars are saved as soon as they're won. Until the verdict, the page shows the tour as it was.
 var before_reveal: Progress? = none
@@ -22,12 +23,17 @@ pub live progress = if @before_reveal is some(before) and not @has_verdict {
 }
 
 // An address such as /?city=prague&pose=12 always opens on the same pose.
-var seed = (router.query("pose") else "").to_int() else new_seed()
-pub var round = Round(Puzzle.deal(opening_city(), @seed))
+var dealt = match (router.query("pose") else "").to_int() {
+  some(seed) => Deal.linked(opening_city(), seed, @rehearsed.value)
+  none => fresh_deal(opening_city())
+}
+
+pub var round = @dealt.round
 pub var movement = Motion(@round)
 var history = undo.History<Pose>.new()
 
-pub live address = "/?city={@round.puzzle.city.name}&pose={@seed}"
+pub live address = "/?city={@round.puzzle.city.name}&pose={@dealt.seed}"
+pub live opened_as_rehearsal = @dealt.round.is_rehearsal
 pub live can_undo = @history.can_undo()
 pub live has_verdict = @movement.has_verdict()
 
@@ -36,7 +42,12 @@ fn opening_city() -> City {
   @saved.value.first_unplayed() else :paris
 }
 
-fn new_seed() -> Int { Random.below(1_000_000) }
+fn fresh_deal(city: City) -> Deal { Deal.fresh(city, Random.below(1_000_000), @rehearsed.value) }
+
+// A rehearsal that a link opens counts as any other does.
+task note_opening_rehearsal {
+  if @opened_as_rehearsal { note_rehearsal() }
+}
 
 pub fn advance(shown: Pose, seconds: F64) { @movement.advance(@round, shown, seconds) }
 
@@ -53,6 +64,12 @@ pub fn rehearse() {
   @movement.begin_rehearsal(@round)
   @history.clear()
   @before_reveal = none
+  note_rehearsal()
+}
+
+fn note_rehearsal() {
+  (city, pose) = (@round.puzzle.city, @round.puzzle.target)
+  @rehearsed.change(it => it.remember(city, pose))
   forget_link()
 }
 
@@ -90,8 +107,10 @@ pub fn close_lid() {
 pub fn skip_reveal() { advance(@round.answer, fitting.finished) }
 
 fn play_in(city: City) {
-  @seed = new_seed()
-  @round = Round(Puzzle.deal(city, @seed))
+  // A tab that was frozen hasn't heard what the others rehearsed meanwhile.
+  @rehearsed.read_again()
+  @dealt = fresh_deal(city)
+  @round = @dealt.round
   @movement = Motion(@round)
   @history.clear()
   @before_reveal = none

@@ -7,8 +7,8 @@ import ./camera { Camera }
 pub const known_pose = "/?city=paris&pose=4"
 pub const right_answer: List<Text> = ["Spine: Back", "Left elbow: To head", "Right hip: Out"]
 
-pub fn open_game(address: Str = known_pose) -> BrowserTab {
-  tab = open_blank_tab()
+pub fn open_game(address: Str = known_pose, browser: Str = "tab") -> BrowserTab {
+  tab = open_blank_tab(browser)
   tab.set_frame_rate(5)
   tab.visit(address)
   wait(500ms)

@@ -12,4 +12,7 @@ pub view RehearsalHeading() {
     <button class="second" on.click={game.play_again()}>"Play for stars"</button>
   </div>
   <p class="muted">"This is a rehearsal, for no stars."</p>
+  if game.opened_as_rehearsal {
+    <p class="muted">"The link opened this way because you've rehearsed its pose lately."</p>
+  }
 }

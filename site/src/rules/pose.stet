@@ -62,7 +62,7 @@ pub fn Bend.reflected(self) -> Bend {
   }
 }
 
-pub type Pose { bends: [Bend; 7] }
+pub type Pose { pub readonly bends: [Bend; 7] }
   // No pose, whether a target or an answer, has a position that the player isn't offered.
   claim every joint: Joint { joint.bends().has(@bends[Int(joint)]) }
 

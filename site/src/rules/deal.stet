@@ -1,0 +1,33 @@
+// Begins a round, so that a pose that's remembered as rehearsed is never dealt for stars.
+import ./pose { Pose }
+import ./puzzle { Puzzle }
+import ./rehearsed { Rehearsed }
+import ./round { Round }
+import ./tour { City }
+
+// `seed` is what a link to the round holds.
+pub data Deal { seed: Int, round: Round }
+
+pub fn Deal.linked(city: City, seed: Int, rehearsed: Rehearsed) -> Deal {
+  claim result.seed == seed and identical(result.round.puzzle, Puzzle.deal(city, seed))
+  claim result.round.is_rehearsal == rehearsed.has(city, result.round.puzzle.target)
+  claim result.round.answer == Pose.straight()
+
+  var round = Round(Puzzle.deal(city, seed))
+  if rehearsed.has(city, round.puzzle.target) { _ = round.rehearse() }
+  Deal { seed, round }
+}
+
+// A remembered pose is passed over by going on to the next seed. The pose that a seed gives never
+// changes, so a link shows everyone the same.
+pub fn Deal.fresh(city: City, first_seed: Int, rehearsed: Rehearsed) -> Deal {
+  claim not rehearsed.has(city, result.round.puzzle.target) and not result.round.is_rehearsal
+  claim identical(result.round.puzzle, Puzzle.deal(city, result.seed))
+
+  var seed = first_seed
+  loop {
+    dealt = Deal.linked(city, seed, rehearsed)
+    if not dealt.round.is_rehearsal { return dealt }
+    seed += 1
+  }
+}
