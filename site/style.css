@@ -76,6 +76,7 @@ canvas { width: 100%; height: 100%; border-radius: 14px; box-shadow: 0 0 0 1px v
 /* The footer stays in view while the joints' buttons scroll under it. The padding is a row taller
    than the footer, so that even a half covered button scrolls out when it gets the focus. */
 html:has(.joints) { --footer-room: 9.5rem; }
+html:has(.coaching) { --footer-room: 12rem; }
 .panel { scroll-padding-bottom: var(--footer-room); }
 
 .panel .primary { min-height: 2.9rem; font-size: 1.05rem; font-weight: 700; }
@@ -124,6 +125,10 @@ html:has(.joints) { --footer-room: 9.5rem; }
 .tools > :first-child { flex: 1; background: var(--line); }
 
 .rehearsal { display: flex; align-items: center; justify-content: space-between; }
+.coaching { line-height: 1.3; }
+.differing { color: #7df0dc; font-weight: 700; }
+.hint { min-height: 1lh; font-size: min(0.9rem, 4vw); }
+.coaching + .tools button { padding-inline: min(0.7rem, 2.5vw); }
 
 .suspense { display: flex; flex-wrap: wrap; align-items: center; gap: 0.7rem 0.3rem; padding-bottom: 0.7rem; }
 .suspense button { margin-inline-start: auto; padding-inline: 0.6rem; background: var(--line); font-size: 0.85rem; }

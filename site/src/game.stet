@@ -79,6 +79,12 @@ pub fn click(joint: Joint) { bend(joint, @round.answer.next_bend(joint)) }
 
 pub fn straighten() { change_answer(Pose.straight()) }
 
+pub fn swap_sides() {
+  if @round.is_rehearsing() { change_answer(@round.answer.reflected()) }
+}
+
+pub fn press_hint() { @round.press_hint() }
+
 fn change_answer(answer: Pose) {
   if @round.phase != :building or answer == @round.answer { return }
   @history.record(@round.answer)

@@ -94,3 +94,17 @@ test "keys don't reach the game while the instructions are open" {
   tab.click("On with the show")
   expect heading(tab) == "Study her pose"
 }
+
+test "a whole rehearsal can be played from the keyboard" {
+  tab = open_game()
+  for key in ["shift+tab", "enter", "1", "1", "3", "4", "4"] { tab.press(key) }
+  tab.press_in("Right knee: Folded", "tab")
+  tab.press("enter")
+  expect tab.is_visible("It's a mirror image. Try swapping sides.")
+  for key in ["tab", "space"] { tab.press(key) }
+  expect tab.is_visible("Every joint matches")
+  for key in ["tab", "tab", "tab", "enter", "tab", "enter"] { tab.press(key) }
+  expect heading(tab) == "She fits!"
+  for key in ["tab", "enter"] { tab.press(key) }
+  expect heading(tab) == "Study her pose"
+}

@@ -5,6 +5,7 @@ import ./camera { stand_offset }
 import ./grip
 import ./motion { Motion, ease }
 import ./fitting
+import ./rules/coaching { Hint, hint_for }
 import ./rules/geometry { Facing, Point, Vector }
 import ./rules/pose { Joint, Pose }
 import ./rules/puzzle { Puzzle }
@@ -48,6 +49,7 @@ pub data Scene {
   curtain: F64,
   focus: F64,
   handles: Handles? = none,
+  hint: Hint? = none,
   corrections: List<Correction> = [],
   has_mirror: Bool = false,
   confetti_seconds: F64 = 0.0,
@@ -63,6 +65,7 @@ pub fn Scene.new(round: Round, motion: Motion) -> Scene {
   its = puzzle.mannequin_facing.turned(motion.turn)
   var staged = Scene.side_by_side(puzzle, motion, hers, its)
   if round.is_rehearsal { staged.focus = 0.0 }
+  staged.hint = hint_for(round)
   staged
 }
 

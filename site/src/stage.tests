@@ -81,6 +81,25 @@ test "while building, Close the lid stays in view and never covers the focus" {
   expect_lid_in_view_and_clear_of_focus(tab, size, buttons: 27 + 3)
 }
 
+test "while rehearsing, Close the lid stays in view and never covers the focus" {
+  set_time_limit(5m)
+  size = each(windows)
+  tab = open_in(size)
+  tab.click("Rehearse this pose")
+  expect is_inside(tab.bounding_box("Close the lid"), size)
+  expect is_inside(tab.bounding_box(css("canvas")), size)
+
+  // This is one of the longest hints, and it mustn't move its button.
+  for bend in ["Spine: Back", "Left elbow: Forward", "Hint"] { tab.click(bend) }
+  before = tab.bounding_box("Hint")
+  tab.pointer_down()
+  tab.pointer_up()
+  expect tab.has_text(css(".hint"), "Hers: to head.")
+  expect tab.bounding_box("Hint") == before and is_inside(tab.bounding_box(css(".hint")), size)
+  expect not tab.overflows_horizontally(css("html, .tools"))
+  expect_lid_in_view_and_clear_of_focus(tab, size, buttons: 27 + 4)
+}
+
 // The verdict is the only change to the page that doesn't wait for the player.
 test "the verdict puts no button where the player may be about to press another" {
   set_time_limit(5m)

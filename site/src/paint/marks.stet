@@ -2,6 +2,7 @@
 import browser
 import vectors { vec2 }
 import ../rules/geometry { Point }
+import ../rules/pose { Joint }
 import ../rules/verdict { MistakeKind }
 import ../scene { Correction, Figure }
 import ./brush { Pen, dot, flatten, ink, stroke, trace_circle, trace_line, write }
@@ -34,20 +35,27 @@ pub fn paint_ghosts(pen: Pen, mannequin: Figure, corrections: [Correction]) {
   }
 }
 
+pub fn paint_ring(pen: Pen, figure: Figure, joint: Joint, kind: MistakeKind) {
+  trace_circle(pen, pivot_of(figure, joint), 6.5)
+  stroke(pen, ink, 3.6)
+  stroke(pen, color_of(kind), 2.0)
+}
+
+fn pivot_of(figure: Figure, joint: Joint) -> Point {
+  flatten(figure.at + figure.body.hinge(joint).pivot())
+}
+
 // Rings each wrong joint, and numbers it as the list does.
 pub fn paint_rings(pen: Pen, figure: Figure, corrections: [Correction]) {
-  pivots = corrections.map(it => flatten(figure.at + figure.body.hinge(it.mistake.joint).pivot()))
+  pivots = corrections.map(it => pivot_of(figure, it.mistake.joint))
   var taken = copy pivots
   for index, correction in corrections {
-    color = color_of(correction.mistake.kind)
-    trace_circle(pen, pivots[index], 6.5)
-    stroke(pen, ink, 3.6)
-    stroke(pen, color, 2.0)
+    paint_ring(pen, figure, correction.mistake.joint, correction.mistake.kind)
 
     tag = roomiest_spot(pivots[index], taken)
     taken.push(tag)
     dot(pen, tag, 6.6, ink)
-    dot(pen, tag, 5.8, color)
+    dot(pen, tag, 5.8, color_of(correction.mistake.kind))
     write(pen, "{index + 1}", tag + vec2(0.0, 0.4), 9.0, ink)
   }
 }

@@ -2,7 +2,7 @@
 import icons { Icon }
 import ../game
 import ../rules/pose { Joint }
-import ./rehearsal { RehearsalHeading }
+import ./rehearsal { Coaching, CoachingTools, RehearsalHeading }
 
 pub view Build() {
   live bent = game.round.answer.bend_count()
@@ -19,8 +19,11 @@ pub view Build() {
     for joint in Joint.all { <JointControl joint={joint}/> }
   </div>
   <footer>
+    if game.round.is_rehearsal { <Coaching/> }
     <div class="tools">
-      if not game.round.is_rehearsal {
+      if game.round.is_rehearsal {
+        <CoachingTools/>
+      } else {
         <button on.click={game.peek()}><Icon name={icons.eye}/>{peek_label()}</button>
       }
       <button class="ghost" disabled={not game.can_undo} on.click={game.take_back()}>"Undo"</button>

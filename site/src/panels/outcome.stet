@@ -66,7 +66,7 @@ view MistakeRow(number: Int, mistake: Mistake) {
 }
 
 // A bare "right" would read as "correct".
-fn in_words(bend: Bend) -> Text {
+pub fn in_words(bend: Bend) -> Text {
   word = bend.label.lower_ascii()
   if bend is :left | :right { "leaning {word}" } else { word }
 }

@@ -1,5 +1,8 @@
 // The parts of the panel that belong to a rehearsal.
 import ../game
+import ../paint/marks { color_of }
+import ../rules/coaching { differing_joints, hint_for }
+import ./outcome { in_words }
 
 pub view RehearseButton() {
   <button class="second" on.click={game.rehearse()}>"Rehearse this pose"</button>
@@ -15,4 +18,32 @@ pub view RehearsalHeading() {
   if game.opened_as_rehearsal {
     <p class="muted">"The link opened this way because you've rehearsed its pose lately."</p>
   }
+}
+
+// Both lines are always there, so that a screen reader hears them change and no button moves.
+pub view Coaching() {
+  <div class="coaching">
+    <p class="differing" role="status">
+      if differing_joints(game.round) is some(count) { {count_in_words(count)} }
+    </p>
+    <p class="hint" role="status">
+      match hint_for(game.round) {
+        some(:mirror_image) => "It's a mirror image. Try swapping sides."
+        some(:wrong_joint(joint, kind, hers)) => {
+          <span style.color={color_of(kind)}>"{joint.label}: {kind.label.lower_ascii()}."</span>
+          if hers is some(bend) { " Hers: {in_words(bend)}." }
+        }
+        none => {}
+      }
+    </p>
+  </div>
+}
+
+fn count_in_words(count: Int) -> Text {
+  if count == 0 { "Every joint matches" } else { count.with_noun("joint differs", "joints differ") }
+}
+
+pub view CoachingTools() {
+  <button disabled={differing_joints(game.round) == 0} on.click={game.press_hint()}>"Hint"</button>
+  <button class="ghost" on.click={game.swap_sides()}>"Swap sides"</button>
 }

@@ -1,4 +1,4 @@
-import test_tabs { BrowserTab, css, wait }
+import test_tabs { BrowserTab, css, open_blank_tab, wait }
 import ../playing {
   build, can_see_her, color, current_city, hear_verdict, heading, her_pose, is_wood, known_pose,
   open_game, positions, rehearse, right_answer, submit,
@@ -177,4 +177,90 @@ test "a tab that slept through another's rehearsals isn't dealt their poses" {
     names = words.map(it => (it.cut(':').1 else "").trim().replace(" bent", "").replace(" ", "_"))
     expect saved.contains(`["`) and not saved.contains(`["` + names.join(`","`) + `"]`)
   }
+}
+
+// The count, and then any hint, as a screen reader is told them.
+fn help(tab: BrowserTab) -> Text {
+  tab.texts(css(".panel [role=status]")).filter(line => line != "").join(" | ")
+}
+
+fn hint(tab: BrowserTab) -> Text {
+  tab.click("Hint")
+  help(tab)
+}
+
+test "after a miss, hints lead through the wrong joints in order" {
+  set_time_limit(120s)
+  tab = open_game()
+  submit(tab, ["Spine: Left", "Left hip: Out", "Right knee: Folded"])
+  rehearse(tab, [])
+  expect positions(tab) == "Left, -, -, Out, -, -, Folded" and tab.is_disabled("Undo")
+  expect help(tab) == "5 joints differ"
+  expect hint(tab) == "5 joints differ | Spine: wrong bend."
+  for _ in 0..2 {
+    expect hint(tab) == "5 joints differ | Spine: wrong bend. Hers: back."
+  }
+
+  tab.click("Spine: Back")
+  expect help(tab) == "4 joints differ"
+  expect hint(tab) == "4 joints differ | Left elbow: forgotten."
+  tab.click("Left elbow: To head")
+  expect hint(tab) == "3 joints differ | Left hip: sides swapped."
+}
+
+test "a mirror image is called one, and swapping sides mends it in one step" {
+  tab = open_game()
+  rehearse(tab, [])
+  tab.press("p")
+  expect help(tab) == "3 joints differ"
+  for bend in ["Spine: Back", "Right elbow: To head", "Left hip: Out"] { tab.click(bend) }
+  for _ in 0..2 {
+    expect hint(tab) == "4 joints differ | It's a mirror image. Try swapping sides."
+  }
+
+  tab.click("Swap sides")
+  expect help(tab) == "Every joint matches" and tab.is_disabled("Hint")
+  tab.click("Undo")
+  expect help(tab) == "4 joints differ" and tab.is_enabled("Hint")
+}
+
+test "a mirror image with an extra bend isn't called one" {
+  tab = open_game()
+  rehearse(tab, ["Spine: Back", "Right elbow: To head", "Left hip: Out", "Left knee: Folded"])
+  expect hint(tab) == "5 joints differ | Left elbow: sides swapped."
+  tab.click("Swap sides")
+  expect hint(tab) == "1 joint differs | Right knee: extra bend."
+}
+
+test "Undo and Reset clear a hint, and a press that changes nothing doesn't" {
+  tab = open_game()
+  rehearse(tab, ["Spine: Forward", "Hint", "Spine: Forward", "Swap sides"])
+  expect help(tab) == "3 joints differ | Spine: wrong bend."
+  tab.click("Reset")
+  expect help(tab) == "3 joints differ"
+  expect hint(tab) == "3 joints differ | Spine: forgotten."
+  tab.click("Undo")
+  expect help(tab) == "3 joints differ"
+  tab.click("Undo")
+  expect tab.is_disabled("Undo")
+}
+
+test "saved stars outlast a rehearsal, and the next try for stars gets no help" {
+  set_time_limit(120s)
+  saved = `{"stars_by_city":{"paris":3}}`
+  tab = open_blank_tab()
+  tab.set_frame_rate(5)
+  tab.store(:local, "tour", saved)
+  tab.visit(known_pose)
+  expect tab.is_visible("3 of 24 stars")
+  rehearse(tab, ["Spine: Left", "Hint"])
+  hear_verdict(tab)
+  expect current_city(tab) == "Paris, 3 of 3 stars" and tab.stored(:local, "tour") == saved
+
+  tab.click("Play for stars")
+  expect tab.texts(css(".panel button")) == ["Rehearse this pose", "Drop the curtain"]
+  build(tab, [])
+  expect help(tab) == "You've bent 0 joints. She bent 3." and not can_see_her(tab)
+  expect tab.texts(css("footer button")) == ["Peek (1 free)", "Undo", "Reset", "Close the lid"]
+  expect tab.is_visible("3 of 24 stars") and not tab.name_of(css("canvas")).contains("Spine")
 }

@@ -8,12 +8,16 @@ pub type Phase = studying | building | revealed
 
 pub type Stars = Int where 0 <= it <= 3
 
+// Presses of Hint since the answer last changed. A third adds nothing, so it isn't counted.
+pub type HintPresses = Int where 0 <= it <= 2
+
 pub type Round {
   pub readonly puzzle: Puzzle,
   pub readonly answer: Pose = Pose.straight(),
   pub readonly phase: Phase = :studying,
   pub readonly peeks: Size = 0,
   pub readonly is_rehearsal: Bool = false,
+  pub readonly hint_presses: HintPresses = 0,
 }
   claim not (@is_rehearsal and @phase == :studying)
 
@@ -50,12 +54,13 @@ pub fn Round.peek(edit self) {
 pub fn Round.rehearse(edit self) -> Bool {
   spec has_missed = old @phase == :revealed and old @answer != old @puzzle.target
   claim result == (old @phase == :studying or has_missed)
-  claim if result { @is_rehearsing() } else { identical(self, old self) }
+  claim if result { @is_rehearsing() and @hint_presses == 0 } else { identical(self, old self) }
   claim @answer == old @answer and identical(@puzzle, old @puzzle)
 
   if @phase == :building or (@phase == :revealed and @verdict() == :fits) { return false }
   @phase = :building
   @is_rehearsal = true
+  @hint_presses = 0
   true
 }
 
@@ -65,9 +70,19 @@ pub fn Round.is_rehearsing(self) -> Bool { @is_rehearsal and @phase == :building
 pub fn Round.set_answer(edit self, answer: Pose) {
   // Nobody can build while they're studying her, or mend an answer that has been judged.
   claim @answer == if @phase == :building { answer } else { old @answer }
-  claim identical(self, Round { ..old self, answer: @answer })
+  claim @hint_presses == if @answer == old @answer { old @hint_presses } else { 0 }
+  claim identical(self, Round { ..old self, answer: @answer, hint_presses: @hint_presses })
 
-  if @phase == :building { @answer = answer }
+  if @phase != :building or answer == @answer { return }
+  @answer = answer
+  @hint_presses = 0
+}
+
+pub fn Round.press_hint(edit self) {
+  claim @hint_presses == min(old @hint_presses + if @is_rehearsing() { 1 } else { 0 }, 2)
+  claim identical(self, Round { ..old self, hint_presses: @hint_presses })
+
+  if @is_rehearsing() and @hint_presses < 2 { @hint_presses += 1 }
 }
 
 pub fn Round.close_lid(edit self) {
