@@ -81,8 +81,8 @@ html:has(.coaching) { --footer-room: 12rem; }
 
 .panel .primary { min-height: 2.9rem; font-size: 1.05rem; font-weight: 700; }
 .panel .second { padding-inline: 0.6rem; background: var(--line); font-size: 0.85rem; }
-.panel .choice { grid-template-columns: minmax(min-content, 1fr) auto; }
-.choice .second { line-height: 1.15; white-space: normal; }
+.panel .choice { grid-template-columns: 6rem minmax(0, 1fr); }
+.choice button { padding-inline: 0.4rem; line-height: 1.15; white-space: normal; }
 .muted { color: var(--faint); }
 
 .billing { color: var(--gold); font: italic 1.2rem/1.35 var(--font-heading); }
@@ -120,15 +120,16 @@ html:has(.coaching) { --footer-room: 12rem; }
 .joint button[aria-pressed="true"] { background: #7df0dc; color: var(--night); }
 .joint button:first-child[aria-pressed="true"] { background: var(--line); color: var(--cream); }
 
+.joints + footer { border-top: 1px solid var(--line); }
 .lid { display: grid; }
 .tools { display: flex; gap: 0.3rem; }
+.tools button { padding-inline: min(0.7rem, 2.5vw); }
 .tools > :first-child { flex: 1; background: var(--line); }
 
 .rehearsal { display: flex; align-items: center; justify-content: space-between; }
 .coaching { line-height: 1.3; }
 .differing { color: #7df0dc; font-weight: 700; }
 .hint { min-height: 1lh; font-size: min(0.9rem, 4vw); }
-.coaching + .tools button { padding-inline: min(0.7rem, 2.5vw); }
 
 .suspense { display: flex; flex-wrap: wrap; align-items: center; gap: 0.7rem 0.3rem; padding-bottom: 0.7rem; }
 .suspense button { margin-inline-start: auto; padding-inline: 0.6rem; background: var(--line); font-size: 0.85rem; }

@@ -33,6 +33,7 @@ test "the whole stage is in the window at every step of a round" {
   for step in steps {
     box = tab.bounding_box(css("canvas"))
     expect is_inside(box, size) and min(box.width, box.height) >= 140.0
+    expect not tab.overflows_horizontally(css(".panel"))
     tab.click(step)
   }
 }
