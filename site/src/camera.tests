@@ -17,11 +17,11 @@ const canvases = [
 ]
 
 // The canvases on which some of the figure would be cut off.
-fn cropping(figure: Figure, focus: F64) -> List<(F64, F64)> {
+fn cropping(figure: Figure, focus: F64, sizes: [(F64, F64)] = canvases) -> List<(F64, F64)> {
   balls = figure.body.bones.flat_map(
     bone => [0.0, 1.0].map(end => (as_seen(figure.at + bone.along(end)), bone.radius(end)))
   )
-  canvases.filter(((width, height)) => {
+  sizes.filter(((width, height)) => {
     Camera { origin, scale } = Camera(width, height, focus)
     not balls.all(((center, radius)) => {
       (x, y, margin) = (origin.x + center.x * scale, origin.y - center.y * scale, radius * scale)
@@ -150,6 +150,46 @@ test "on a phone, a tap takes the joint that's drawn under the finger" with test
   box = tab.bounding_box(css("canvas"))
   scale = min(box.width / 208.0, box.height / 240.0)
   tab.finger_down(css("canvas"), box.width / 2.0 + 5.0 * scale, box.height / 2.0 + 34.0 * scale)
+  tab.finger_up()
+  expect positions(tab) == "-, -, -, -, -, Half bent, -"
+}
+
+test "a rehearsal opens with both figures whole, and the lid's button in the window"
+    with test_tabs {
+  set_time_limit(120s)
+  (width, height) = each((1280, 800), (390, 800), (844, 390))
+  tab = open_game("/?city=istanbul&pose=5")
+  tab.resize(width, height)
+  tab.click("Rehearse this pose")
+  expect tab.is_visible("6 joints differ")
+  for target in [css("canvas"), css(".differing"), css(".lid")] {
+    box = tab.bounding_box(target)
+    expect 0.0 <= box.x <= F64(width) - box.width and 0.0 <= box.y <= F64(height) - box.height
+  }
+
+  box = tab.bounding_box(css("canvas"))
+  var round = Round(Puzzle.deal(:istanbul, 5))
+  expect round.rehearse()
+  var motion = Motion(round)
+  for _ in 0..50 {
+    motion.advance(round, round.answer, 0.1)
+    Scene { her, mannequin, focus, .. } = Scene(round, motion)
+    for figure in [her, mannequin] {
+      expect cropping(figure, focus, [(box.width, box.height)]) == []
+    }
+  }
+}
+
+test "in a rehearsal on a phone, a tap takes the joint that's drawn under the finger"
+    with test_tabs {
+  tab = open_game()
+  tab.resize(390, 800)
+  tab.click("Rehearse this pose")
+
+  // The picture shows 400 by 240 cm. The left knee is 101 cm right of its middle, and 34 cm below.
+  box = tab.bounding_box(css("canvas"))
+  scale = min(box.width / 400.0, box.height / 240.0)
+  tab.finger_down(css("canvas"), box.width / 2.0 + 101.0 * scale, box.height / 2.0 + 34.0 * scale)
   tab.finger_up()
   expect positions(tab) == "-, -, -, -, -, Half bent, -"
 }

@@ -3,6 +3,7 @@ import ./fitting
 import ./rules/pose { Pose }
 import ./rules/posture { Posture }
 import ./rules/round { Round }
+import ./tags { Tie, ties_for }
 
 const seconds_to_draw_curtain = 0.6
 
@@ -21,10 +22,12 @@ pub type Motion {
   pub readonly viewing_yaw: F64 = 0.0,
   pub readonly turn: F64 = 0.0,  // How far the player has turned things.
   turn_goal: F64 = 0.0,
+  pub readonly ties: List<Tie>,  // How her tags hang, in a rehearsal.
 }
 
 pub fn Motion.new(round: Round) -> Motion {
-  Motion { posture: Posture.of(round.answer), curtain: 0.0 }
+  ties = if round.is_rehearsal { ties_for(round.puzzle) } else { [] }
+  Motion { posture: Posture.of(round.answer), curtain: 0.0, ties }
 }
 
 pub fn Motion.advance(edit self, round: Round, shown: Pose, seconds: F64) {

@@ -13,6 +13,7 @@ import ./rules/round { Round }
 import ./rules/sight { widest_rock }
 import ./rules/skeleton { Bone, Skeleton }
 import ./rules/verdict { Mistake }
+import ./tags { Tag }
 
 pub const her_spot = vec3(-stand_offset, 0.0, 0.0)
 const stand_spot = vec3(stand_offset, 0.0, 0.0)
@@ -49,6 +50,7 @@ pub data Scene {
   curtain: F64,
   focus: F64,
   handles: Handles? = none,
+  tags: List<Tag> = [],
   hint: Hint? = none,
   corrections: List<Correction> = [],
   has_mirror: Bool = false,
@@ -65,6 +67,7 @@ pub fn Scene.new(round: Round, motion: Motion) -> Scene {
   its = puzzle.mannequin_facing.turned(motion.turn)
   var staged = Scene.side_by_side(puzzle, motion, hers, its)
   if round.is_rehearsal { staged.focus = 0.0 }
+  staged.tags = motion.ties.map(tie => tie.tag_on(staged.her))
   staged.hint = hint_for(round)
   staged
 }
@@ -96,7 +99,7 @@ pub fn Scene.side_by_side(puzzle: Puzzle, motion: Motion, hers: Facing, its: Fac
   }
 }
 
-fn in_trunk(puzzle: Puzzle, facing: Facing) -> Figure {
+pub fn in_trunk(puzzle: Puzzle, facing: Facing) -> Figure {
   trunk = puzzle.trunk()
   floor_middle = vec3(trunk.center().x, trunk.low.y, trunk.center().z)
   at = her_spot - Facing { yaw: facing.yaw }.rotation().rotate(floor_middle)

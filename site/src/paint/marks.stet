@@ -1,11 +1,12 @@
-// Paints the marks that point out wrong joints.
+// Paints the marks that point out wrong joints, and her left and right.
 import browser
 import vectors { vec2 }
 import ../rules/geometry { Point }
 import ../rules/pose { Joint }
 import ../rules/verdict { MistakeKind }
 import ../scene { Correction, Figure }
-import ./brush { Pen, dot, flatten, ink, stroke, trace_circle, trace_line, write }
+import ../tags { Tag, tag_radius }
+import ./brush { Pen, cream, dot, flatten, ink, stroke, trace_circle, trace_line, write }
 
 // The list beside the stage uses these colors too.
 pub table color_of(kind: MistakeKind) -> Literal {
@@ -66,3 +67,24 @@ fn roomiest_spot(pivot: Point, taken: [Point]) -> Point {
   spots = [vec2(9.0, -9.0), vec2(-9.0, -9.0), vec2(9.0, 9.0), vec2(-9.0, 9.0)].map(it => pivot + it)
   spots.max_by(spot => others.map(other => (other - spot).length()).min() else 0.0) else pivot
 }
+
+// A string is dotted while its hand or foot is out of sight.
+pub fn paint_tags(pen: Pen, tags: [Tag]) {
+  for tag in tags {
+    pen.save()
+    if tag.is_knot_hidden { pen.set_line_dash([0.1, 2.6]) }
+    trace_line(pen, [on_canvas(tag.knot), on_canvas(tag.center)])
+    stroke(pen, ink, 1.8)
+    stroke(pen, cream, 0.9)
+    pen.restore()
+  }
+
+  for tag in tags {
+    center = on_canvas(tag.center)
+    dot(pen, center, tag_radius, cream)
+    dot(pen, center, tag_radius - 0.7, ink)
+    write(pen, if tag.side == :left { "L" } else { "R" }, center + vec2(0.0, 0.6), 9.5, cream)
+  }
+}
+
+fn on_canvas(point: Point) -> Point { vec2(point.x, -point.y) }

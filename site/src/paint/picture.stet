@@ -27,6 +27,7 @@ pub fn paint(pen: Pen, scene: Scene, width: F64, height: F64) {
   if not scene.has_mirror { marks.paint_ghosts(pen, scene.mannequin, scene.corrections) }
   marks.paint_rings(pen, scene.her, scene.corrections)
   marks.paint_rings(pen, scene.mannequin, scene.corrections)
+  marks.paint_tags(pen, scene.tags)
   if scene.hint is some(:wrong_joint(joint, kind, _)) {
     for ringed in [scene.her, scene.mannequin] { marks.paint_ring(pen, ringed, joint, kind) }
   }
