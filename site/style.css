@@ -194,6 +194,8 @@ html:has(.coaching) { --footer-room: 12rem; }
 
 dialog.help { width: 50rem; max-width: calc(100vw - 2rem); background: var(--panel); color: var(--cream); }
 .help h2 { color: var(--gold); font: 700 1.7rem var(--font-heading); outline: none; }
+.help h3 { color: var(--gold); font: 700 1.2rem var(--font-heading); }
+.help p { margin-block: 0.4rem 0.8rem; }
 .help ol { display: grid; align-content: start; gap: 0.9rem; padding-inline-start: 1.2rem; }
 .help .columns { margin-block: 1rem; }
 

@@ -40,6 +40,17 @@ pub view Help() {
         </ol>
         <shortcuts.Sheet class="wide-only" commands={keyboard.commands}/>
       </div>
+      <h3>"Rehearsing"</h3>
+      <p>
+        "While you study, during a peek or after a miss, “Rehearse this pose” gives up that try's "
+        "stars and keeps her in view, with her hands and feet marked L and R. A count says how many "
+        "joints differ. “Hint” names the first wrong one, and a second press adds her position. "
+        "“Swap sides” exchanges the mannequin's left and right."
+      </p>
+      <p>
+        "“Play for stars” deals a new pose. The last ten that you rehearsed in a city aren't dealt "
+        "there, and their links open as rehearsals."
+      </p>
       <button class="primary" on.click={@is_open = false}>"On with the show"</button>
     </dialog.Dialog>
   }
