@@ -1,5 +1,7 @@
 import test_tabs { css, wait }
-import ./playing { build, current_city, heading, known_pose, open_game, positions, right_answer, submit }
+import ./playing {
+  build, current_city, heading, known_pose, open_game, positions, right_answer, submit,
+}
 
 with test_tabs
 

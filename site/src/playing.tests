@@ -66,9 +66,7 @@ pub fn hear_verdict(tab: BrowserTab) {
   tab.click("Skip to the verdict")
 }
 
-pub fn current_city(tab: BrowserTab) -> Text {
-  tab.name_of(css(".itinerary [aria-current=true]"))
-}
+pub fn current_city(tab: BrowserTab) -> Text { tab.name_of(css(".itinerary [aria-current=true]")) }
 
 // Her bends, as a screen reader is told them while she's studied.
 pub fn her_pose(tab: BrowserTab) -> Text {

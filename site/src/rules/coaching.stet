@@ -46,6 +46,12 @@ pub proof fn help_foretells_the_verdict(round: Round) {
   claim closed(round).stars_won() == 0
 }
 
+// Nobody wins stars with help.
+pub proof fn a_try_for_stars_gets_no_help(round: Round) {
+  require not round.is_rehearsal
+  claim differing_joints(round) is none and hint_for(round) is none
+}
+
 spec fn closed(round: Round) -> Round {
   var after = copy round
   after.close_lid()
