@@ -6,7 +6,7 @@ import ./rules/geometry { Facing, turn_between }
 import ./rules/round { Round }
 import ./rules/sight { is_clear }
 import ./rules/skeleton { Bone, Skeleton }
-import ./scene { Correction, Scene, her_spot, rock_at }
+import ./scene { Correction, Scene, her_spot }
 import ./rules/pose { Joint }
 
 // These cues are in seconds.
@@ -50,7 +50,7 @@ pub fn stage(round: Round, motion: Motion) -> Scene {
   (puzzle, time) = (round.puzzle, motion.reveal_seconds)
   shared = Facing { yaw: motion.viewing_yaw + motion.turn, tilt: puzzle.facing.tilt }
   progress = ease(time, turn_starts, aligned)
-  hers = turning(puzzle.facing, rock_at(motion.seconds), shared, progress)
+  hers = turning(puzzle.facing, motion.rock(), shared, progress)
   its = turning(puzzle.mannequin_facing, motion.turn, shared, progress)
 
   var staged = Scene.side_by_side(puzzle, motion, hers, its)

@@ -47,6 +47,23 @@ test "a mannequin that was left turned doesn't jump, or spoil the view of the mi
   expect Scene(round, motion).stand.yaw.is_near(best_viewing_yaw(round), 0.001)
 }
 
+test "a reveal starts from where she's held, whatever the switch then does, and ends as ever" {
+  var round = Round(Puzzle.deal(:paris, 4))
+  expect round.rehearse()
+  var motion = Motion(round)
+  motion.hold_at(round, 4)
+  motion.advance(round, round.answer, 3.0)
+  held = Scene(round, motion).her
+
+  round.close_lid()
+  motion.begin_reveal(round)
+  motion.hold_at(round, none)
+  motion.advance(round, round.answer, turn_starts)
+  expect Scene(round, motion).her == held
+  motion.advance(round, round.answer, 2.5)
+  expect Scene(round, motion) == scene_at(round.puzzle, round.answer, 3.0)
+}
+
 test "a lone mistake's dotted line follows her own limb" {
   puzzle = Puzzle.deal(:paris, 4)
   staged = scene_at(puzzle, puzzle.target.bent(:right_hip, :back), finished)

@@ -1,10 +1,13 @@
 // The parts of the picture that move smoothly toward where the round says they should be.
+import math { tau }
 import ./fitting
 import ./rules/pose { Pose }
 import ./rules/posture { Posture }
 import ./rules/round { Round }
+import ./rules/sight { Glance, glances, widest_rock }
 import ./tags { Tie, ties_for }
 
+const seconds_per_rock = 5.0
 const seconds_to_draw_curtain = 0.6
 
 // In this many seconds, a limb or a turn covers half of the way that it has left to go.
@@ -15,7 +18,8 @@ const half_life = 0.045
 const widest_turn = 30.0
 
 pub type Motion {
-  pub readonly seconds: F64 = 0.0,
+  seconds: F64 = 0.0,
+  held_at: Glance? = none,  // She rocks unless she's held.
   pub readonly posture: Posture,
   pub readonly curtain: F64,  // It's up at 0, and down at 1.
   pub readonly reveal_seconds: F64 = 0.0,
@@ -42,6 +46,17 @@ pub fn Motion.advance(edit self, round: Round, shown: Pose, seconds: F64) {
   @curtain = (@curtain + direction * seconds / seconds_to_draw_curtain).clamp(0.0, 1.0)
 }
 
+// How far she's turned from the middle of her turn.
+pub fn Motion.rock(self) -> F64 {
+  if @held_at is some(glance) { return glances[glance] }
+  widest_rock * (tau * @seconds / seconds_per_rock).sin()
+}
+
+// With none, she goes back to rocking. A reveal that has begun plays on undisturbed.
+pub fn Motion.hold_at(edit self, round: Round, glance: Glance?) {
+  if round.phase != :revealed { @held_at = glance }
+}
+
 pub fn Motion.turn_by(edit self, round: Round, degrees: F64) {
   if @has_verdict() {
     @turn_goal += degrees
@@ -55,9 +70,9 @@ pub fn Motion.stop_turning(edit self) {
   if not @has_verdict() { @turn_goal = 0.0 }
 }
 
-// Any curtain or reveal goes at once, and she carries on rocking.
+// Any curtain or reveal goes at once, and she carries on rocking or holding still.
 pub fn Motion.begin_rehearsal(edit self, round: Round) {
-  self = Motion { ..Motion(round), seconds: @seconds }
+  self = Motion { ..Motion(round), seconds: @seconds, held_at: @held_at }
 }
 
 pub fn Motion.begin_reveal(edit self, round: Round) {

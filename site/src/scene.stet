@@ -1,5 +1,4 @@
 // Where everything on the stage is at one moment. The painters draw this and nothing else.
-import math { tau }
 import vectors { vec3 }
 import ./camera { stand_offset }
 import ./grip
@@ -10,7 +9,6 @@ import ./rules/geometry { Facing, Point, Vector }
 import ./rules/pose { Joint, Pose }
 import ./rules/puzzle { Puzzle }
 import ./rules/round { Round }
-import ./rules/sight { widest_rock }
 import ./rules/skeleton { Bone, Skeleton }
 import ./rules/verdict { Mistake }
 import ./tags { Tag }
@@ -20,8 +18,6 @@ const stand_spot = vec3(stand_offset, 0.0, 0.0)
 
 // The mannequin is fixed to the top of this by the base of its spine.
 pub const stand_pole = vec3(0.0, 100.0, 0.0)
-
-const seconds_per_rock = 5.0
 
 pub data Figure { body: Skeleton, at: Vector }
 
@@ -57,13 +53,11 @@ pub data Scene {
   confetti_seconds: F64 = 0.0,
 }
 
-pub fn rock_at(seconds: F64) -> F64 { widest_rock * (tau * seconds / seconds_per_rock).sin() }
-
 pub fn Scene.new(round: Round, motion: Motion) -> Scene {
   if round.phase == :revealed { return fitting.stage(round, motion) }
 
   puzzle = round.puzzle
-  hers = puzzle.facing.turned(rock_at(motion.seconds))
+  hers = puzzle.facing.turned(motion.rock())
   its = puzzle.mannequin_facing.turned(motion.turn)
   var staged = Scene.side_by_side(puzzle, motion, hers, its)
   if round.is_rehearsal { staged.focus = 0.0 }

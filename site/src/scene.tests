@@ -1,5 +1,5 @@
 import extra/space
-import ./rules/sight { glances }
+import ./rules/sight { Glance, glances }
 import ./rules/tour { City }
 
 // Her hips don't bend with any joint, so they show which way a figure faces.
@@ -43,5 +43,19 @@ test "the mannequin never faces her way, however hard it's turned" {
       expect frames(round, motion)
         .all(it => degrees_between(front(it.her), front(it.mannequin)) > 35.0)
     }
+  }
+}
+
+test "held at any glance, she faces that way, and nothing on the stage moves" {
+  is_rehearsal = each(false, true)
+  glance: Glance = each(0, 1, 2, 3, 4)
+  for city in City.all {
+    var round = Round(Puzzle.deal(city, 2))
+    if is_rehearsal { _ = round.rehearse() }
+    var motion = Motion(round)
+    motion.hold_at(round, glance)
+    first = Scene(round, motion)
+    expect first.trunk.yaw == round.puzzle.facing.yaw + 10.0 * F64(glance - 2)
+    expect frames(round, motion).all(it => it == first)
   }
 }

@@ -3,7 +3,7 @@ import random
 import ./geometry { Facing }
 import ./packing { Trunk, can_travel, is_tangled, trunk_for }
 import ./pose { Joint, Pose, every_pose }
-import ./sight { shows_while_rocking }
+import ./sight { Glance, glances, is_clear, shows_while_rocking }
 import ./tour { City }
 
 pub type Puzzle {
@@ -61,3 +61,20 @@ pub fn Puzzle.deal(city: City, seed: Int) -> Puzzle {
 }
 
 pub fn Puzzle.trunk(self) -> Trunk { trunk_for(@target, @facing.tilt) }
+
+// The glance that shows the most bent joints. Of equals, it's the nearest to the middle of her
+// turn.
+pub fn Puzzle.clearest_glance(self) -> Glance {
+  from_middle_outward: List<Glance> = [1, 3, 0, 4]
+  var best: Glance = 2
+  for glance in from_middle_outward {
+    if @bends_shown_at(glance) > @bends_shown_at(best) { best = glance }
+  }
+
+  best
+}
+
+fn Puzzle.bends_shown_at(self, glance: Glance) -> Int {
+  facing = @facing.turned(glances[glance])
+  Joint.all.count(joint => @target.is_bent(joint) and is_clear(@target, facing, joint))
+}

@@ -92,3 +92,21 @@ test "in every puzzle, each bent joint is in sight and unlike its other position
     }
   }
 }
+
+test "the clearest glance shows the most bends, and is the nearest to the middle of those" {
+  // Every glance shows all of this pose.
+  expect Puzzle.deal(:paris, 41).clearest_glance() == 2
+
+  for city in City.all {
+    for seed in 0..12 {
+      puzzle = Puzzle.deal(city, seed)
+      bent = Joint.all.filter(joint => puzzle.target.is_bent(joint))
+      ranks = glances.map(rock => {
+        hidden = bent.count(joint => not is_clear(puzzle.target, puzzle.facing.turned(rock), joint))
+        (hidden, rock.abs())
+      })
+
+      expect ranks.all(rank => ranks[puzzle.clearest_glance()] <= rank)
+    }
+  }
+}

@@ -13,6 +13,9 @@ pub const widest_rock = 22.0
 // The moments of that turn at which her joints are checked.
 pub const glances = [-20.0, -10.0, 0.0, 10.0, 20.0]
 
+// One of those, by its place in the list.
+pub type Glance = Int where 0 <= it <= 4
+
 // A joint that shows at just one of those would be gone too soon to read.
 const fewest_clear_glances = 2
 
