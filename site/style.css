@@ -30,6 +30,8 @@ body { background: var(--night); }
 
 .show > header { display: flex; align-items: center; gap: 0.4rem; }
 .show > header [aria-pressed]:not(:hover) { background: none; }
+.still[aria-pressed="true"] { color: #7df0dc; box-shadow: inset 0 0 0 1px; }
+.still[aria-pressed="true"] svg { fill: currentColor; }
 
 h1 { margin-inline-end: auto; color: var(--gold); font-size: clamp(1.1rem, 4.6vw, 2rem); }
 

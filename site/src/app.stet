@@ -11,6 +11,7 @@ import ./panels/share { Share }
 import ./panels/study { Study }
 import ./rules/progress { most_stars }
 import ./stage { Stage }
+import ./stillness { StillSwitch }
 
 view Page() {
   <div class="show dark" on.keydown={keyboard.press(event)}>
@@ -18,6 +19,7 @@ view Page() {
       <h1>"Pack the Contortionist"</h1>
       <p class="total">"{game.progress.total()} of {most_stars} stars"</p>
       <SoundSwitch/>
+      <StillSwitch/>
       <Share/>
       <Help/>
     </header>

@@ -69,7 +69,7 @@ test "with reduced motion, the verdict comes at once" {
   expect heading(tab) == "She fits!" and tab.is_visible("3 of 24 stars")
 }
 
-test "she rocks on the page, even with reduced motion" {
+test "she rocks on the page, even if reduced motion is asked for after it has opened" {
   tab = open_game()
   tab.set_reduced_motion(each(false, true))
 

@@ -9,6 +9,7 @@ import ./rules/pose { Bend, Joint, Pose }
 import ./rules/progress { Progress }
 import ./rules/rehearsed { Rehearsed }
 import ./rules/tour { City }
+import ./stillness
 
 live saved = storage.slot("tour", Progress())
 live rehearsed = storage.slot("rehearsed", Rehearsed())
@@ -30,6 +31,7 @@ var dealt = match (router.query("pose") else "").to_int() {
 
 pub var round = @dealt.round
 pub var movement = Motion(@round)
+pub var glance = @round.puzzle.clearest_glance()  // Where she stands while she holds still.
 var history = undo.History<Pose>.new()
 
 pub live address = "/?city={@round.puzzle.city.name}&pose={@dealt.seed}"
@@ -49,7 +51,10 @@ task note_opening_rehearsal {
   if @opened_as_rehearsal { note_rehearsal() }
 }
 
-pub fn advance(shown: Pose, seconds: F64) { @movement.advance(@round, shown, seconds) }
+pub fn advance(shown: Pose, seconds: F64) {
+  @movement.hold_at(@round, if stillness.is_on { @glance } else { none })
+  @movement.advance(@round, shown, seconds)
+}
 
 pub fn turn(degrees: F64) { @movement.turn_by(@round, degrees) }
 
@@ -118,6 +123,7 @@ fn play_in(city: City) {
   @dealt = fresh_deal(city)
   @round = @dealt.round
   @movement = Motion(@round)
+  @glance = @round.puzzle.clearest_glance()
   @history.clear()
   @before_reveal = none
   forget_link()

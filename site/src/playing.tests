@@ -1,6 +1,7 @@
 // Steps and questions that the page tests share.
 import test_tabs { BrowserTab, TestColor, css, open_blank_tab, wait }
 import ./camera { Camera }
+import ./rules/geometry { Point }
 
 // Here her spine is bent back, her left hand is at her head, and her right leg is out.
 // She's turned 35 degrees to her right, and the mannequin 55 degrees to its left.
@@ -71,4 +72,24 @@ pub fn current_city(tab: BrowserTab) -> Text { tab.name_of(css(".itinerary [aria
 // Her bends, as a screen reader is told them while she's studied.
 pub fn her_pose(tab: BrowserTab) -> Text {
   tab.name_of(css("canvas")).cut_text("Spine").1 else panic("she should be in view")
+}
+
+pub fn copy_link(tab: BrowserTab) -> Text {
+  tab.click("Copy a link to this pose")
+  query = (tab.copied() else "").cut('?').1 else panic("the link should name the pose")
+  "/?{query}"
+}
+
+// Reads a tag from the canvas. An R has ink in its upper right, where an L has none.
+pub fn letter_at(tab: BrowserTab, center: Point) -> Str {
+  is_dark = [(-4.6, 0.0), (4.6, 0.0), (0.0, 4.8)].all(((across, rise)) => {
+    found = color(tab, center.x + across, center.y + rise)
+    found.r < 50 and found.g < 30
+  })
+
+  if not is_dark { return "-" }
+  is_inked = [1.2, 1.7, 2.2].any(
+    across => [0.8, 1.4].any(rise => color(tab, center.x + across, center.y + rise).g > 150)
+  )
+  if is_inked { "R" } else { "L" }
 }

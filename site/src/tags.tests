@@ -1,6 +1,6 @@
-import test_tabs { BrowserTab, wait }
+import test_tabs { wait }
 import ./motion { Motion }
-import ./playing { color, open_game, rehearse }
+import ./playing { letter_at, open_game, rehearse }
 import ./rules/round { Round }
 import ./rules/samples { every_puzzle }
 import ./scene { Scene }
@@ -34,20 +34,6 @@ test "in every puzzle, her tags stay in the picture, clear of each joint and of 
       motion.advance(round, round.answer, 2.5 / 12.0)
     }
   }
-}
-
-// Reads a tag from the canvas. An R has ink in its upper right, where an L has none.
-fn letter_at(tab: BrowserTab, center: Point) -> Str {
-  is_dark = [(-4.6, 0.0), (4.6, 0.0), (0.0, 4.8)].all(((across, rise)) => {
-    found = color(tab, center.x + across, center.y + rise)
-    found.r < 50 and found.g < 30
-  })
-
-  if not is_dark { return "-" }
-  is_inked = [1.2, 1.7, 2.2].any(
-    across => [0.8, 1.4].any(rise => color(tab, center.x + across, center.y + rise).g > 150)
-  )
-  if is_inked { "R" } else { "L" }
 }
 
 test "in Istanbul, the foot of her folded leg is marked L, but only in a rehearsal" with test_tabs {

@@ -1,7 +1,7 @@
 import test_tabs { BrowserTab, css, open_blank_tab, wait }
 import ../playing {
-  build, can_see_her, color, current_city, hear_verdict, heading, her_pose, is_wood, known_pose,
-  open_game, positions, rehearse, right_answer, submit,
+  build, can_see_her, color, copy_link, current_city, hear_verdict, heading, her_pose, is_wood,
+  known_pose, open_game, positions, rehearse, right_answer, submit,
 }
 
 with test_tabs
@@ -64,12 +64,6 @@ test "Play for stars, another city and a reload each end a rehearsal, but its ow
 }
 
 const reason = "The link opened this way because you've rehearsed its pose lately."
-
-fn copy_link(tab: BrowserTab) -> Text {
-  tab.click("Copy a link to this pose")
-  query = (tab.copied() else "").cut('?').1 else panic("the link should name the pose")
-  "/?{query}"
-}
 
 test "a link to a rehearsed pose opens as its rehearsal, but earns a friend stars" {
   set_time_limit(120s)

@@ -1,0 +1,210 @@
+import test_tabs { BrowserTab, TestColor, css, open_blank_tab, wait }
+import ./camera { Camera }
+import ./motion { Motion }
+import ./playing {
+  build, color, copy_link, hear_verdict, heading, her_pose, letter_at, open_game, positions,
+  rehearse,
+}
+import ./rules/puzzle { Puzzle }
+import ./rules/round { Round }
+import ./rules/sight { as_seen }
+import ./scene { Scene }
+
+with test_tabs
+
+const switch = "Hold still"
+const link = "/?city=paris&pose=41"
+
+fn is_pressed(tab: BrowserTab) -> Bool { tab.attribute(switch, "aria-pressed") == "true" }
+
+fn open_still(address: Str = link) -> BrowserTab {
+  tab = open_game(address)
+  tab.click(switch)
+  tab
+}
+
+fn open_with_reduced_motion() -> BrowserTab {
+  tab = open_blank_tab()
+  tab.set_frame_rate(5)
+  tab.set_reduced_motion(true)
+  tab.visit(link)
+  tab
+}
+
+// The colors along a line that slants across her and her trunk, from its floor to her chest.
+fn picture(tab: BrowserTab) -> List<TestColor> {
+  box = tab.bounding_box(css("canvas"))
+  Camera { origin, scale } = Camera(box.width, box.height, 0.0)
+  List.filled_by(24, step => {
+    (right, up) = (-142.0 + 3.0 * F64(step), 5.0 * F64(step))
+    tab.color_at(css("canvas"), origin.x + right * scale, origin.y - up * scale)
+  })
+}
+
+// After two seconds, the picture is the same at every half second of the next ten.
+fn is_still(tab: BrowserTab) -> Bool {
+  wait(2s)
+  settled = picture(tab)
+  for _ in 0..20 {
+    wait(500ms)
+    if picture(tab) != settled { return false }
+  }
+
+  true
+}
+
+// One change could be a cut, so this asks for a new picture three times running.
+fn rocks(tab: BrowserTab) -> Bool {
+  pictures = List.filled_by(4, _ => {
+    wait(1s)
+    picture(tab)
+  })
+
+  [1, 2, 3].all(now => pictures[now] != pictures[now - 1])
+}
+
+test "the switch starts off, stops her, and lets her go again by keyboard" {
+  set_time_limit(120s)
+  tab = open_game(link)
+  expect not is_pressed(tab) and rocks(tab)
+  tab.click(switch)
+  expect is_pressed(tab) and is_still(tab)
+  tab.press_in("Sound", "tab")
+  tab.press("space")
+  expect not is_pressed(tab) and rocks(tab)
+}
+
+test "with reduced motion the switch starts on, until the player turns it off" {
+  set_time_limit(120s)
+  tab = open_with_reduced_motion()
+  expect is_pressed(tab) and is_still(tab)
+  tab.click(switch)
+  tab.reload()
+  expect not is_pressed(tab) and rocks(tab)
+}
+
+test "a finger's choice lasts through another city and a reload" {
+  set_time_limit(120s)
+  tab = open_game(link)
+  tab.tap(switch)
+  tab.click("Kyoto, 0 of 3 stars")
+  expect is_pressed(tab) and is_still(tab)
+  tab.reload()
+  expect is_pressed(tab) and is_still(tab)
+}
+
+test "a choice that agreed with the device is kept when the device changes, and no choice isn't" {
+  set_time_limit(120s)
+  (is_reduced, presses) = (each(false, true), each(0, 2))
+  tab = open_game(link)
+  tab.set_reduced_motion(is_reduced)
+  tab.reload()
+  for _ in 0..presses { tab.click(switch) }
+  tab.set_reduced_motion(not is_reduced)
+  tab.reload()
+  expect is_pressed(tab) == if presses == 0 { not is_reduced } else { is_reduced }
+}
+
+test "two tabs share the switch" {
+  (first, second) = (open_game(link), open_game(link))
+  first.click(switch)
+  expect is_pressed(second)
+  second.click(switch)
+  expect not is_pressed(first)
+}
+
+test "the switch works when it can't be saved, and a mangled save leaves it to the device" {
+  set_time_limit(120s)
+  tab = open_with_reduced_motion()
+  tab.store(:local, "still", "perhaps")
+  tab.reload()
+  expect is_pressed(tab)
+  tab.set_storage_full(true)
+  tab.click(switch)
+  expect not is_pressed(tab) and rocks(tab)
+}
+
+test "she's still during a peek, and the switch costs no bend, no Undo and no star" {
+  set_time_limit(120s)
+  tab = open_still()
+  build(tab, ["Spine: Left"])
+  tab.click("Peek (1 free)")
+  expect is_still(tab)
+  for _ in 0..4 { tab.click(switch) }
+  tab.click("Back to the mannequin")
+  expect positions(tab) == "Left, -, -, -, -, -, -" and tab.is_enabled("Undo")
+  for step in ["Left elbow: Forward", switch, switch, "Right elbow: Forward"] { tab.click(step) }
+  hear_verdict(tab)
+  expect heading(tab) == "She fits!" and tab.is_visible("With 1 peek")
+  expect tab.is_visible("3 of 24 stars")
+}
+
+test "in a rehearsal she's still, and the switch leaves the count and the hint" {
+  set_time_limit(120s)
+  tab = open_game("/?city=venice&pose=13")
+  rehearse(tab, ["Spine: Back", "Hint"])
+  expect tab.texts(css(".coaching p")) == ["3 joints differ", "Right elbow: forgotten."]
+  tab.click(switch)
+  expect is_still(tab)
+  expect tab.texts(css(".coaching p")) == ["3 joints differ", "Right elbow: forgotten."]
+
+  // Her tags and the hint's ring are where the middle of her turn puts them.
+  var round = Round(Puzzle.deal(:venice, 13))
+  expect round.rehearse()
+  Scene { her, tags, .. } = Scene(round, Motion(round))
+  expect tags.map(tag => letter_at(tab, tag.center)).join("") == "LRLR"
+  elbow = as_seen(her.at + her.body.hinge(:right_elbow).pivot())
+  expect color(tab, elbow.x - 6.5, elbow.y) == TestColor { r: 0xff, g: 0x85, b: 0x85, a: 255 }
+}
+
+test "the switch doesn't skip the reveal" {
+  set_time_limit(120s)
+  tab = open_still()
+  build(tab, ["Spine: Right", "Left elbow: Forward", "Right elbow: Forward"])
+  tab.click("Close the lid")
+
+  // The curtain is up within a second, she's in line within two, and the verdict comes at 4.8.
+  wait(1s)
+  turning = picture(tab)
+  wait(3400ms)
+  expect picture(tab) != turning and heading(tab) == "Will she fit?"
+  wait(1s)
+  expect heading(tab) == "A mirror image!" and tab.texts(css(".mistakes strong")) == ["Spine"]
+  expect is_still(tab)
+  rehearse(tab, [])
+  expect is_still(tab)
+}
+
+test "reduced motion skips the reveal, even with the switch off" {
+  tab = open_with_reduced_motion()
+  tab.click(switch)
+  build(tab, ["Spine: Right"])
+  tab.click("Close the lid")
+  expect heading(tab) == "The lid won't shut"
+}
+
+test "the switch isn't part of a link" {
+  tab = open_still()
+  expect tab.address() == link and copy_link(tab) == link
+  friend = open_game(link, browser: "friend")
+  expect her_pose(friend) == ": left. Left elbow: forward. Right elbow: forward."
+  expect her_pose(tab) == her_pose(friend) and not is_pressed(friend)
+}
+
+test "on a phone, the title and the buttons at the top fit the window and keep apart" {
+  set_time_limit(120s)
+  (width, height) = each((320, 568), (360, 640), (390, 800), (844, 390))
+  tab = open_blank_tab()
+  tab.set_frame_rate(1)
+  if each(false, true) { tab.add_touch_screen() }
+  tab.resize(width, height)
+  tab.visit(link)
+  tab.click(switch)
+  boxes = tab.bounding_boxes(css("h1, header > button"))
+  expect boxes.size == 5 and not tab.overflows_horizontally(css("h1"))
+  for index, box in boxes {
+    expect 0.0 <= box.x <= F64(width) - box.width
+    expect not boxes[..index].any(other => other.overlaps(box))
+    expect index == 0 or min(box.width, box.height) >= 32.0
+  }
+}
