@@ -100,6 +100,9 @@ html:has(.coaching) { --footer-room: 12rem; }
 
 .count strong { color: #7df0dc; font: 700 2.8rem/1 var(--font-heading); }
 
+.turntable { display: flex; align-items: center; gap: 0.6rem; margin: 0; font-size: 0.85rem; }
+.turntable input { flex: 1; width: 5rem; height: 1.6rem; margin: 0; }
+
 .joints { display: grid; gap: 0.35rem; }
 .joint { display: grid; grid-template-columns: 3rem 1fr; align-items: center; gap: 0.3rem; }
 .joint:nth-child(even) { margin-top: 0.45rem; }

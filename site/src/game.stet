@@ -8,6 +8,7 @@ import ./rules/deal { Deal }
 import ./rules/pose { Bend, Joint, Pose }
 import ./rules/progress { Progress }
 import ./rules/rehearsed { Rehearsed }
+import ./rules/sight { Glance }
 import ./rules/tour { City }
 import ./stillness
 
@@ -59,6 +60,8 @@ pub fn advance(shown: Pose, seconds: F64) {
 pub fn turn(degrees: F64) { @movement.turn_by(@round, degrees) }
 
 pub fn stop_turning() { @movement.stop_turning() }
+
+pub fn turn_her_to(chosen: Glance) { @glance = chosen }
 
 pub fn start_building() { @round.start_building() }
 

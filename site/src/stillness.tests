@@ -2,8 +2,8 @@ import test_tabs { BrowserTab, TestColor, css, open_blank_tab, wait }
 import ./camera { Camera }
 import ./motion { Motion }
 import ./playing {
-  build, color, copy_link, hear_verdict, heading, her_pose, letter_at, open_game, positions,
-  rehearse,
+  build, color, copy_link, hear_verdict, heading, her_pose, known_pose, letter_at, open_game,
+  positions, rehearse,
 }
 import ./rules/puzzle { Puzzle }
 import ./rules/round { Round }
@@ -13,6 +13,7 @@ import ./scene { Scene }
 with test_tabs
 
 const switch = "Hold still"
+const slider = "Turn her to see every joint"
 const link = "/?city=paris&pose=41"
 
 fn is_pressed(tab: BrowserTab) -> Bool { tab.attribute(switch, "aria-pressed") == "true" }
@@ -206,5 +207,91 @@ test "on a phone, the title and the buttons at the top fit the window and keep a
     expect 0.0 <= box.x <= F64(width) - box.width
     expect not boxes[..index].any(other => other.overlaps(box))
     expect index == 0 or min(box.width, box.height) >= 32.0
+  }
+}
+
+test "the slider is only there while she's in view and holding still" {
+  tab = open_game(link)
+  expect not tab.is_visible(slider)
+  steps = [
+    (switch, true), ("Drop the curtain", false), ("Peek (1 free)", true),
+    ("Rehearse this pose", true), (switch, false), (switch, true), ("Spine: Back", true),
+    ("Close the lid", false),
+  ]
+  for (step, is_there) in steps {
+    tab.click(step)
+    expect tab.is_visible(slider) == is_there
+  }
+}
+
+test "the slider brings out a joint that's hidden, and she stays where she's put" {
+  set_time_limit(120s)
+  tab = open_still(known_pose)
+  expect tab.value(slider) == "2"
+
+  // Her right shin, in its white tights, only reaches this far out as she turns to the audience.
+  var sightings = List<Bool>()
+  for key in ["home", "right", "right", "right", "right"] {
+    tab.press_in(slider, key)
+    wait(500ms)
+    sightings.push([80.0, 83.0, 86.0].any(up => color(tab, -158.0, up).b > 160))
+  }
+
+  expect sightings == [false, false, false, true, true]
+  expect tab.attribute(slider, "aria-valuetext") == "Angle 5 of 5" and is_still(tab)
+  turned = picture(tab)
+  for step in [switch, switch, "Drop the curtain", "Peek (1 free)"] { tab.click(step) }
+  wait(2s)
+  expect picture(tab) == turned and tab.value(slider) == "4"
+}
+
+test "in a rehearsal the slider turns her, and leaves the bends, Undo, the hint and the keys" {
+  set_time_limit(120s)
+  tab = open_still("/?city=venice&pose=13")
+  rehearse(tab, ["Spine: Back", "Hint"])
+  wait(1s)
+  before = picture(tab)
+  tab.point_at(css(".turntable input"), 3.0, 12.0)
+  tab.pointer_down()
+  tab.pointer_up()
+  expect is_still(tab) and picture(tab) != before and tab.value(slider) == "0"
+  expect tab.texts(css(".coaching p")) == ["3 joints differ", "Right elbow: forgotten."]
+
+  tab.press_in(slider, "2")
+  expect positions(tab) == "Back, To head, -, -, -, -, -"
+  for _ in 0..2 { tab.press_in(slider, "ctrl+z") }
+  expect positions(tab) == "-, -, -, -, -, -, -" and tab.is_disabled("Undo")
+}
+
+test "each deal starts at its own clearest angle" {
+  set_time_limit(120s)
+  tab = open_still("/?city=new_york&pose=1")
+  var angles = Set<Text>()
+  for _ in 0..6 {
+    seed = (copy_link(tab).cut_last('=').1 else "").to_int() else panic("it should hold a seed")
+    expect tab.value(slider) == "{Puzzle.deal(:new_york, seed).clearest_glance()}"
+    angles.add(tab.value(slider))
+    tab.type(slider, "0")
+    rehearse(tab, [])
+
+    // The toast about the link lies over this button.
+    tab.press_in("Play for stars", "enter")
+  }
+
+  expect angles.size > 1
+}
+
+test "on a phone, the slider is in the window beside the stage, and nothing covers it" {
+  set_time_limit(120s)
+  (width, height) = each((320, 568), (360, 640), (390, 800), (844, 390))
+  tab = open_blank_tab()
+  tab.set_frame_rate(1)
+  tab.resize(width, height)
+  tab.visit(link)
+  for step in [switch, "Rehearse this pose"] {
+    tab.click(step)
+    box = tab.bounding_box(css(".turntable input"))
+    expect 0.0 <= box.x <= F64(width) - box.width and 0.0 <= box.y <= F64(height) - box.height
+    expect not tab.bounding_boxes(css("canvas, footer")).any(other => other.overlaps(box))
   }
 }

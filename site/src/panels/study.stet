@@ -2,6 +2,7 @@
 import ../game
 import ../rules/tour { billing }
 import ./rehearsal { RehearseButton }
+import ./turntable { Turntable }
 
 pub view Study() {
   live city = game.round.puzzle.city
@@ -10,6 +11,7 @@ pub view Study() {
   <h2>
     if @is_peek { "One more look" } else { "Study her pose" }
   </h2>
+  <Turntable/>
   <p class="billing">{billing(@city)}</p>
   <p class="count"><strong>{@city.bends}</strong>" of her 7 joints are bent"</p>
   <p>
