@@ -90,7 +90,7 @@ test "keys don't reach the game while the instructions are open" {
   tab = open_game()
   tab.click("How to play")
   expect tab.has_text(role(:dialog), "Bend the left elbow")
-  for button in ["Rehearse this pose", "Hint", "Swap sides", "Play for stars"] {
+  for button in ["Hold still", "Rehearse this pose", "Hint", "Swap sides", "Play for stars"] {
     expect tab.has_text(role(:dialog), button)
   }
 

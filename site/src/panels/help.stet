@@ -40,6 +40,11 @@ pub view Help() {
         </ol>
         <shortcuts.Sheet class="wide-only" commands={keyboard.commands}/>
       </div>
+      <h3>"Holding still"</h3>
+      <p>
+        "“Hold still”, the pause sign next to the sound switch, stops her rocking. One angle may "
+        "hide a joint, so use the slider to turn her yourself. Neither counts as a peek."
+      </p>
       <h3>"Rehearsing"</h3>
       <p>
         "While you study, during a peek or after a miss, “Rehearse this pose” gives up that try's "
