@@ -19,7 +19,7 @@ const widest_turn = 30.0
 
 pub type Motion {
   seconds: F64 = 0.0,
-  held_at: Glance? = none,  // She rocks unless she's held.
+  pub readonly held_at: Glance? = none,  // She rocks unless she's held.
   pub readonly posture: Posture,
   pub readonly curtain: F64,  // It's up at 0, and down at 1.
   pub readonly reveal_seconds: F64 = 0.0,
@@ -35,6 +35,8 @@ pub fn Motion.new(round: Round) -> Motion {
 }
 
 pub fn Motion.advance(edit self, round: Round, shown: Pose, seconds: F64) {
+  claim @held_at == old @held_at and identical(@ties, old @ties)
+
   @seconds += seconds
   if round.phase == :revealed { @reveal_seconds += seconds }
 
@@ -48,12 +50,17 @@ pub fn Motion.advance(edit self, round: Round, shown: Pose, seconds: F64) {
 
 // How far she's turned from the middle of her turn.
 pub fn Motion.rock(self) -> F64 {
+  // README.md's angles are written out here, as they are for the check on each deal.
+  claim if @held_at is some(glance) { identical(result, [-20.0, -10.0, 0.0, 10.0, 20.0][glance]) }
+
   if @held_at is some(glance) { return glances[glance] }
   widest_rock * (tau * @seconds / seconds_per_rock).sin()
 }
 
 // With none, she goes back to rocking. A reveal that has begun plays on undisturbed.
 pub fn Motion.hold_at(edit self, round: Round, glance: Glance?) {
+  claim @held_at == if round.phase == :revealed { old @held_at } else { glance }
+
   if round.phase != :revealed { @held_at = glance }
 }
 
@@ -72,6 +79,8 @@ pub fn Motion.stop_turning(edit self) {
 
 // Any curtain or reveal goes at once, and she carries on rocking or holding still.
 pub fn Motion.begin_rehearsal(edit self, round: Round) {
+  claim @held_at == old @held_at
+
   self = Motion { ..Motion(round), seconds: @seconds, held_at: @held_at }
 }
 

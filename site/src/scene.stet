@@ -9,6 +9,7 @@ import ./rules/geometry { Facing, Point, Vector }
 import ./rules/pose { Joint, Pose }
 import ./rules/puzzle { Puzzle }
 import ./rules/round { Round }
+import ./rules/sight { glances }
 import ./rules/skeleton { Bone, Skeleton }
 import ./rules/verdict { Mistake }
 import ./tags { Tag }
@@ -54,6 +55,15 @@ pub data Scene {
 }
 
 pub fn Scene.new(round: Round, motion: Motion) -> Scene {
+  // While she's held, time has no say in where she, her trunk or her tags are.
+  claim if round.phase != :revealed and motion.held_at is some(glance) {
+    held = round.puzzle.facing.turned(glances[glance])
+    identical(result.her, in_trunk(round.puzzle, held))
+      and identical(result.trunk.yaw, held.yaw)
+      and identical(result.trunk.spot, her_spot)
+      and identical(result.tags, motion.ties.map(tie => tie.tag_on(result.her)))
+  }
+
   if round.phase == :revealed { return fitting.stage(round, motion) }
 
   puzzle = round.puzzle

@@ -65,6 +65,8 @@ pub fn Puzzle.trunk(self) -> Trunk { trunk_for(@target, @facing.tilt) }
 // The glance that shows the most bent joints. Of equals, it's the nearest to the middle of her
 // turn.
 pub fn Puzzle.clearest_glance(self) -> Glance {
+  claim every glance in 0..5 { @bends_shown_at(glance) <= @bends_shown_at(result) }
+
   from_middle_outward: List<Glance> = [1, 3, 0, 4]
   var best: Glance = 2
   for glance in from_middle_outward {
@@ -72,6 +74,15 @@ pub fn Puzzle.clearest_glance(self) -> Glance {
   }
 
   best
+}
+
+// Holding her still never puts a bent joint out of reach: the player can turn her to where it
+// shows.
+pub proof fn shows_at_some_glance(puzzle: Puzzle, joint: Joint) {
+  require puzzle.target.is_bent(joint)
+  claim any glance: Glance {
+    is_clear(puzzle.target, puzzle.facing.turned(glances[glance]), joint)
+  }
 }
 
 fn Puzzle.bends_shown_at(self, glance: Glance) -> Int {
