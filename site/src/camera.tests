@@ -64,6 +64,21 @@ test "in every puzzle, all of her is in the picture as she rocks, for a peek and
   }
 }
 
+test "in every puzzle, all of her is in the picture at each angle that she can be held at" {
+  set_time_limit(5m)
+  for puzzle in every_puzzle() {
+    round = Round(puzzle)
+    var motion = Motion(round)
+    for glance in 0..5 {
+      motion.hold_at(round, glance)
+      her = Scene(round, motion).her
+
+      // The camera is on her while she's studied, and on both figures in a rehearsal.
+      expect cropping(her, -1.0) == [] and cropping(her, 0.0) == []
+    }
+  }
+}
+
 test "the mannequin is in the picture in every pose, and both are when a miss is marked" {
   set_time_limit(5m)
   puzzles = City.all.flat_map(city => [1, 2, 3].map(seed => Puzzle.deal(city, seed)))

@@ -1,4 +1,5 @@
 import extra/space
+import ./rules/samples { tapped }
 import ./rules/sight { Glance, glances }
 import ./rules/tour { City }
 
@@ -57,5 +58,31 @@ test "held at any glance, she faces that way, and nothing on the stage moves" {
     first = Scene(round, motion)
     expect first.trunk.yaw == round.puzzle.facing.yaw + 10.0 * F64(glance - 2)
     expect frames(round, motion).all(it => it == first)
+  }
+}
+
+test "while she's held, the mannequin, the curtain and the camera settle within two seconds" (
+  taps: List<Joint>,
+  pull: i8,
+  is_rehearsal: Bool,
+  is_peek: Bool,
+) {
+  set_time_limit(120s)
+  var round = Round(Puzzle.deal(:paris, 41))
+  if is_rehearsal { _ = round.rehearse() } else { round.start_building() }
+  var motion = Motion(round)
+  motion.hold_at(round, 2)
+  motion.advance(round, round.answer, 1.0)
+  round.set_answer(tapped(taps))
+  motion.turn_by(round, F64(pull))
+  if is_peek { round.peek() }
+  for _ in 0..120 { motion.advance(round, round.answer, 1.0 / 60.0) }
+
+  settled = Scene(round, motion)
+  motion.advance(round, round.answer, 10.0)
+  later = Scene(round, motion)
+  expect later.curtain == settled.curtain and later.focus == settled.focus
+  for index, bone in later.mannequin.body.bones {
+    expect (bone.end() - settled.mannequin.body.bones[index].end()).length() < 1e-9
   }
 }

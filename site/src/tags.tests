@@ -7,6 +7,22 @@ import ./scene { Scene }
 
 fn drawn(her: Figure, bone: Bone, share: F64) -> Point { as_seen(her.at + bone.along(share)).xy() }
 
+fn expect_tags_clear(staged: Scene) {
+  Scene { her, tags, .. } = staged
+  expect tags.map(tag => tag.side.name) == ["left", "right", "left", "right"]
+  for index, tag in tags {
+    limb = her.body.bone(if index < 2 { :hand } else { :foot }, tag.side)
+    expect (tag.knot - drawn(her, limb, 1.0)).length() < 3.0
+    expect -193.5 <= tag.center.x <= 3.0 and -23.5 <= tag.center.y <= 193.0
+    expect tags[..index].all(other => (other.center - tag.center).length() >= 13.0)
+
+    // A tag's radius is 6.5, and a hint's ring reaches 8.3 from its joint.
+    for joint in Joint.all {
+      expect (drawn(her, her.body.hinge(joint).below, 0.0) - tag.center).length() >= 14.8
+    }
+  }
+}
+
 test "in every puzzle, her tags stay in the picture, clear of each joint and of each other" {
   set_time_limit(10m)
   for puzzle in every_puzzle() {
@@ -17,21 +33,13 @@ test "in every puzzle, her tags stay in the picture, clear of each joint and of 
     // These run from one end of her turn to the other.
     motion.advance(round, round.answer, 1.25)
     for _ in 0..=12 {
-      Scene { her, tags, .. } = Scene(round, motion)
-      expect tags.map(tag => tag.side.name) == ["left", "right", "left", "right"]
-      for index, tag in tags {
-        limb = her.body.bone(if index < 2 { :hand } else { :foot }, tag.side)
-        expect (tag.knot - drawn(her, limb, 1.0)).length() < 3.0
-        expect -193.5 <= tag.center.x <= 3.0 and -23.5 <= tag.center.y <= 193.0
-        expect tags[..index].all(other => (other.center - tag.center).length() >= 13.0)
-
-        // A tag's radius is 6.5, and a hint's ring reaches 8.3 from its joint.
-        for joint in Joint.all {
-          expect (drawn(her, her.body.hinge(joint).below, 0.0) - tag.center).length() >= 14.8
-        }
-      }
-
+      expect_tags_clear(Scene(round, motion))
       motion.advance(round, round.answer, 2.5 / 12.0)
+    }
+
+    for glance in 0..5 {
+      motion.hold_at(round, glance)
+      expect_tags_clear(Scene(round, motion))
     }
   }
 }
