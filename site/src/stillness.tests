@@ -192,6 +192,16 @@ test "the switch isn't part of a link" {
   expect her_pose(tab) == her_pose(friend) and not is_pressed(friend)
 }
 
+test "a fresh deal with the switch on is what its seed gives with it off, and stays so" {
+  set_time_limit(120s)
+  tab = open_still()
+  tab.click("{each("Vienna", "Kyoto", "New York")}, 0 of 3 stars")
+  dealt = her_pose(tab)
+  expect her_pose(open_game(copy_link(tab), browser: "friend")) == dealt
+  tab.click(switch)
+  expect her_pose(tab) == dealt
+}
+
 test "on a phone, the title and the buttons at the top fit the window and keep apart" {
   set_time_limit(120s)
   (width, height) = each((320, 568), (360, 640), (390, 800), (844, 390))

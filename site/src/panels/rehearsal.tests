@@ -152,6 +152,14 @@ test "two tabs that rehearse by turns keep each other's poses" {
   expect heading(first) == "Rehearsal" and heading(second) == "Rehearsal"
 }
 
+test "a rehearsal in one tab doesn't spoil a try that's already open in another" {
+  set_time_limit(120s)
+  (trying, rehearsing) = (open_game(), open_game())
+  rehearse(rehearsing, [])
+  submit(trying, right_answer)
+  expect trying.is_visible("3 of 24 stars")
+}
+
 // What a browser has saved once it has rehearsed ten of New York's poses.
 fn full_save() -> Text {
   tab = open_game("/?city=new_york", browser: "earlier")
