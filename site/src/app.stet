@@ -1,6 +1,7 @@
 import widgets/toasts
 import widgets/tooltips
 import ./band { SoundSwitch }
+import ./dice { Dice, FairDice }
 import ./game
 import ./keyboard
 import ./panels/build { Build }
@@ -12,6 +13,8 @@ import ./panels/study { Study }
 import ./rules/progress { most_stars }
 import ./stage { Stage }
 import ./stillness { StillSwitch }
+
+with Dice = FairDice {}
 
 view Page() {
   <div class="show dark" on.keydown={keyboard.press(event)}>

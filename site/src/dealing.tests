@@ -1,6 +1,7 @@
 // What a fresh deal may be, once the lid has been closed.
-import test_tabs { BrowserTab, open_blank_tab }
-import ./playing { her_pose }
+import test_tabs { BrowserTab, css, open_blank_tab }
+import ./dice { Dice }
+import ./playing { heading, her_pose, known_pose, open_game, right_answer }
 
 with test_tabs
 
@@ -23,4 +24,124 @@ test "sixty misses in New York never bring the same pose twice running" {
     for step in miss + ["Try a new pose"] { tab.click(step) }
     expect her_pose(tab) != missed
   }
+}
+
+// Chance does its worst, and offers the same seed every time.
+data LoadedDice { seed: Int }
+
+LoadedDice is Dice {
+  fn roll(self) -> Int { @seed }
+}
+
+// Seed 49 gives this pose too, facing the other way.
+const known = ": back. Left elbow: to head. Right hip: out."
+const fit: List<Text> = ["Drop the curtain"] + right_answer + ["Close the lid"]
+
+// A step is an address, a city, "reload" or a button.
+fn take_steps(tab: BrowserTab, steps: [Text]) {
+  for step in steps {
+    if step == "reload" {
+      tab.reload()
+    } else if step.starts_with("/") {
+      tab.visit(step)
+    } else if step is "Paris" | "Vienna" | "Prague" {
+      tab.click(css(".itinerary button", text: step))
+    } else {
+      tab.click(step)
+    }
+  }
+}
+
+fn expect_no_way_to_deal_it_again() {
+  (ending, again) = each((miss, "Try a new pose"), (fit, "Play an encore here"))
+  tab = open_quick_game("/?city=paris")
+  expect her_pose(tab) == known
+
+  ways: List<List<Text>> = [
+    [again],
+    ["Paris"],
+    ["Vienna", "Paris"],
+    ["reload", "Paris"],
+    ["/?city=paris"],
+    ["/?city=paris&pose=4."],
+    [again, "Rehearse this pose", "Play for stars"],
+    ["Prague"] + miss + ["Paris"],
+  ]
+  for way in ways {
+    tab.store(:local, "last_closed", none)
+    take_steps(tab, [known_pose] + ending + way)
+    expect her_pose(tab) != known
+  }
+}
+
+test "after a fit or a miss, no way of getting a fresh deal brings that pose back"
+    with Dice = LoadedDice { seed: 4 } {
+  set_time_limit(5m)
+  expect_no_way_to_deal_it_again()
+}
+
+test "nor does it come back facing the other way" with Dice = LoadedDice { seed: 49 } {
+  set_time_limit(5m)
+  expect_no_way_to_deal_it_again()
+}
+
+test "a link to the pose that was just shown earns stars, and takes no rehearsed pose's place"
+    with Dice = LoadedDice { seed: 4 } {
+  set_time_limit(120s)
+  tab = open_quick_game(known_pose)
+  take_steps(tab, miss + [known_pose])
+  expect heading(tab) == "Study her pose" and her_pose(tab) == known
+  take_steps(tab, fit)
+  expect tab.is_visible("3 of 24 stars") and tab.stored(:local, "rehearsed") is none
+  tab.click("Play an encore here")
+  expect her_pose(tab) != known
+}
+
+test "only the last pose is passed over, and a rehearsal's lid counts"
+    with Dice = LoadedDice { seed: 4 } {
+  set_time_limit(120s)
+  tab = open_quick_game(known_pose)
+  take_steps(tab, miss + ["Try a new pose", "Rehearse this pose", "Spine: Left", "Close the lid"])
+  tab.click("Play for stars")
+  expect her_pose(tab) == known
+}
+
+test "a reload in the middle of the reveal doesn't bring the pose back"
+    with Dice = LoadedDice { seed: 4 } {
+  tab = open_game()
+  take_steps(tab, miss)
+  expect heading(tab) == "Will she fit?"
+  tab.reload()
+  expect her_pose(tab) != known
+}
+
+test "tabs that close lids by turns keep each other's poses, even if one slept through it"
+    with Dice = LoadedDice { seed: 4 } {
+  set_time_limit(120s)
+  (first, second) = (open_quick_game(known_pose), open_quick_game("/?city=prague&pose=4"))
+  in_prague = her_pose(second)
+  for step in miss {
+    for tab in [first, second] { tab.click(step) }
+  }
+
+  take_steps(first, ["Prague"])
+  take_steps(second, ["Paris"])
+  expect her_pose(first) != in_prague and her_pose(second) != known
+
+  sleeper = open_game("/?city=vienna", browser: "sleeper")
+  sleeper.store(:local, "last_closed", first.stored(:local, "last_closed"), is_heard: false)
+  take_steps(sleeper, ["Paris"])
+  expect her_pose(sleeper) != known
+}
+
+test "the pose is passed over even if its save was damaged, or nothing can be saved"
+    with Dice = LoadedDice { seed: 4 } {
+  set_time_limit(120s)
+  tab = open_quick_game(known_pose)
+  tab.store(:local, "last_closed", each(`{"pose_by_city":{}}`, `{"pose_by_ci`))
+  tab.set_storage_full(each(false, true))
+  take_steps(tab, miss + ["Try a new pose"])
+  expect her_pose(tab) != known
+  take_steps(tab, ["Vienna", "Paris"])
+  expect her_pose(tab) != known
 }

@@ -2,9 +2,11 @@
 import router
 import storage
 import extra/undo
+import ./dice { Dice }
 import ./motion { Motion }
 import ./fitting
 import ./rules/deal { Deal }
+import ./rules/last_closed { LastClosed }
 import ./rules/pose { Bend, Joint, Pose }
 import ./rules/progress { Progress }
 import ./rules/rehearsed { Rehearsed }
@@ -45,7 +47,9 @@ fn opening_city() -> City {
   @saved.value.first_unplayed() else :paris
 }
 
-fn fresh_deal(city: City) -> Deal { Deal.fresh(city, Random.below(1_000_000), @rehearsed.value) }
+fn fresh_deal(city: City) -> Deal {
+  Deal.fresh(city, Dice.roll(), @rehearsed.value, LastClosed())
+}
 
 // A rehearsal that a link opens counts as any other does.
 task note_opening_rehearsal {

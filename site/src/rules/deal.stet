@@ -1,4 +1,5 @@
 // Begins a round, so that a pose that's remembered as rehearsed is never dealt for stars.
+import ./last_closed { LastClosed }
 import ./pose { Pose }
 import ./puzzle { Puzzle }
 import ./rehearsed { Rehearsed }
@@ -20,9 +21,16 @@ pub fn Deal.linked(city: City, seed: Int, rehearsed: Rehearsed) -> Deal {
 
 // A remembered pose is passed over by going on to the next seed. The pose that a seed gives never
 // changes, so a link shows everyone the same.
-pub fn Deal.fresh(city: City, first_seed: Int, rehearsed: Rehearsed) -> Deal {
+pub fn Deal.fresh(city: City, first_seed: Int, rehearsed: Rehearsed, closed: LastClosed) -> Deal {
+  claim not closed.has(city, result.round.puzzle.target)
   claim not rehearsed.has(city, result.round.puzzle.target) and not result.round.is_rehearsal
   claim identical(result.round.puzzle, Puzzle.deal(city, result.seed))
+
+  // Nothing else is passed over.
+  claim every seed in first_seed..result.seed {
+    skipped = Puzzle.deal(city, seed).target
+    rehearsed.has(city, skipped) or closed.has(city, skipped)
+  }
 
   var seed = first_seed
   loop {

@@ -37,7 +37,7 @@ test "a pose is remembered whichever way she faced, and only in its own city" {
   expect not Deal.linked(:paris, 49, rehearsed).round.is_rehearsal
   rehearsed.remember(:paris, first.target)
   expect Deal.linked(:paris, 49, rehearsed).round.is_rehearsal
-  expect Deal.fresh(:paris, 49, rehearsed).seed == 50
+  expect Deal.fresh(:paris, 49, rehearsed, LastClosed()).seed == 50
 }
 
 test "a fresh deal gets past ten remembered poses that come up one after another" {
@@ -45,7 +45,7 @@ test "a fresh deal gets past ten remembered poses that come up one after another
   city = each(City.all)
   var rehearsed = Rehearsed(), dealt = List<Pose>()
   for _ in 0..=10 {
-    round = Deal.fresh(city, 999_995, rehearsed).round
+    round = Deal.fresh(city, 999_995, rehearsed, LastClosed()).round
     expect round.phase == :studying and not dealt.has(round.puzzle.target)
     dealt.push(round.puzzle.target)
     rehearsed.remember(city, round.puzzle.target)
