@@ -16,6 +16,7 @@ import ./stillness
 
 live saved = storage.slot("tour", Progress())
 live rehearsed = storage.slot("rehearsed", Rehearsed())
+live last_closed = storage.slot("last_closed", LastClosed())
 
 // Stars are saved as soon as they're won. Until the verdict, the page shows the tour as it was.
 var before_reveal: Progress? = none
@@ -48,7 +49,7 @@ fn opening_city() -> City {
 }
 
 fn fresh_deal(city: City) -> Deal {
-  Deal.fresh(city, Dice.roll(), @rehearsed.value, LastClosed())
+  Deal.fresh(city, Dice.roll(), @rehearsed.value, @last_closed.value)
 }
 
 // A rehearsal that a link opens counts as any other does.
@@ -115,7 +116,8 @@ pub fn close_lid() {
   forget_link()
 
   @before_reveal = @saved.value
-  (city, stars) = (@round.puzzle.city, @round.stars_won())
+  (city, pose, stars) = (@round.puzzle.city, @round.puzzle.target, @round.stars_won())
+  @last_closed.change(it => it.record(city, pose))
   if stars > 0 { @saved.change(it => it.record(city, stars)) }
 
   // This goes straight past both the reveal and its confetti.
@@ -125,8 +127,9 @@ pub fn close_lid() {
 pub fn skip_reveal() { advance(@round.answer, fitting.finished) }
 
 fn play_in(city: City) {
-  // A tab that was frozen hasn't heard what the others rehearsed meanwhile.
+  // A tab that was frozen hasn't heard what the others played meanwhile.
   @rehearsed.read_again()
+  @last_closed.read_again()
   @dealt = fresh_deal(city)
   @round = @dealt.round
   @movement = Motion(@round)

@@ -1,4 +1,4 @@
-// Begins a round, so that a pose that's remembered as rehearsed is never dealt for stars.
+// Begins a round, so that a pose that was rehearsed lately, or just shown, isn't dealt for stars.
 import ./last_closed { LastClosed }
 import ./pose { Pose }
 import ./puzzle { Puzzle }
@@ -35,7 +35,8 @@ pub fn Deal.fresh(city: City, first_seed: Int, rehearsed: Rehearsed, closed: Las
   var seed = first_seed
   loop {
     dealt = Deal.linked(city, seed, rehearsed)
-    if not dealt.round.is_rehearsal { return dealt }
+    was_just_shown = closed.has(city, dealt.round.puzzle.target)
+    if not dealt.round.is_rehearsal and not was_just_shown { return dealt }
     seed += 1
   }
 }

@@ -51,3 +51,16 @@ test "a fresh deal gets past ten remembered poses that come up one after another
     rehearsed.remember(city, round.puzzle.target)
   }
 }
+
+test "the last closed pose is passed over as well as ten rehearsed ones" {
+  set_time_limit(120s)
+  var rehearsed = Rehearsed(), closed = LastClosed()
+  for _ in 0..10 {
+    rehearsed.remember(:new_york, Deal.fresh(:new_york, 0, rehearsed, closed).round.puzzle.target)
+  }
+
+  shown = Deal.fresh(:new_york, 0, rehearsed, closed).round.puzzle.target
+  closed.record(:new_york, shown)
+  next = Deal.fresh(:new_york, 0, rehearsed, closed).round.puzzle.target
+  expect next != shown and not rehearsed.has(:new_york, next)
+}
