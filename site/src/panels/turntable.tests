@@ -1,0 +1,38 @@
+import test_tabs { BrowserTab, css, open_blank_tab }
+
+with test_tabs
+
+fn open_still(address: Str, size: (Int, Int), is_touch: Bool = false) -> BrowserTab {
+  tab = open_blank_tab()
+  tab.set_frame_rate(1)
+  if is_touch { tab.add_touch_screen() }
+  tab.resize(size.0, size.1)
+  tab.set_reduced_motion(true)
+  tab.visit(address)
+  tab
+}
+
+// Names the first thing that's out of the window, or that overlaps one before it.
+fn first_hidden(tab: BrowserTab, size: (Int, Int)) -> Text? {
+  parts = ["canvas", ".turntable", "footer, .lid"]
+  for index, part in parts {
+    earlier = parts[..index].flat_map(other => tab.bounding_boxes(css(other)))
+    for box in tab.bounding_boxes(css(part)) {
+      is_inside =
+        0.0 <= box.x <= F64(size.0) - box.width and 0.0 <= box.y <= F64(size.1) - box.height
+      if not is_inside or earlier.any(other => other.overlaps(box)) { return part }
+    }
+  }
+
+  none
+}
+
+test "a peek from the knees' buttons shows the stage and the slider, and so does its rehearsal" {
+  set_time_limit(180s)
+  size = each((320, 568), (360, 640), (390, 800), (568, 320))
+  tab = open_still("/?city=new_york&pose=5", size)
+  for step in ["Drop the curtain", "Right knee: Folded", "Peek (3 free)"] { tab.click(step) }
+  expect first_hidden(tab, size) == none
+  tab.click("Rehearse this pose")
+  expect first_hidden(tab, size) == none
+}
