@@ -36,3 +36,41 @@ test "a peek from the knees' buttons shows the stage and the slider, and so does
   tab.click("Rehearse this pose")
   expect first_hidden(tab, size) == none
 }
+
+// Each of these goes on from the one before, and ends as studying, a peek or a rehearsal begins.
+const beginnings: List<List<Text>> = [
+  ["Kyoto, 0 of 3 stars"],
+  ["reload"],
+  ["Drop the curtain", "Spine: Left", "Peek (1 free)"],
+  ["Back to the mannequin", "Close the lid", "Try a new pose"],
+  ["Rehearse this pose"],
+  ["Play for stars"],
+  ["Drop the curtain", "Spine: Left", "Close the lid", "Rehearse this pose"],
+  ["Close the lid", "Rehearse this pose"],
+  ["/?city=paris&pose=4", "Rehearse this pose", "/?city=paris&pose=4"],
+  ["reload"],
+]
+
+test "however the page was scrolled, each look at her begins with the stage and the slider clear" {
+  set_time_limit(5m)
+
+  // The last two have the least room that's ever shared with a rehearsal's whole footer.
+  size = each((320, 568), (360, 640), (568, 320), (1280, 800), (568, 353), (667, 375))
+  (distance, is_touch) = each((2000.0, false), (2000.0, true), (-2000.0, true))
+  tab = open_still("/?city=new_york&pose=5", size, is_touch)
+  expect first_hidden(tab, size) == none
+  for steps in beginnings {
+    for index, step in steps {
+      if index == steps.size - 1 { tab.scroll_by(css(".panel footer .primary"), 0.0, distance) }
+      if step == "reload" {
+        tab.reload()
+      } else if step.starts_with("/") {
+        tab.visit(step)
+      } else {
+        tab.click(step)
+      }
+    }
+
+    expect (steps, first_hidden(tab, size)) == (steps, none)
+  }
+}
