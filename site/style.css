@@ -103,6 +103,9 @@ html:has(.coaching) { --footer-room: 12rem; }
 .turntable { display: flex; align-items: center; gap: 0.6rem; margin: 0; font-size: 0.85rem; }
 .turntable input { flex: 1; width: 5rem; height: 1.6rem; margin: 0; }
 
+/* While she's studied there's no --footer-room, so the slider keeps clear of the footer itself. */
+.panel:not(:has(.joints)) .turntable { scroll-margin-bottom: 4.5rem; }
+
 .joints { display: grid; gap: 0.35rem; }
 .joint { display: grid; grid-template-columns: 3rem 1fr; align-items: center; gap: 0.3rem; }
 .joint:nth-child(even) { margin-top: 0.45rem; }
@@ -239,6 +242,9 @@ dialog.help { width: 50rem; max-width: calc(100vw - 2rem); background: var(--pan
   main { grid-template: auto 1fr / minmax(0, 1fr); }
   canvas { position: sticky; top: 0; z-index: 1; height: var(--stage-height); }
   .panel { overflow: visible; }
+
+  /* Only words scroll while she's studied, so there's room for the slider to stay with the stage. */
+  .panel:not(:has(.joints)) .turntable { position: sticky; top: var(--stage-height); background: var(--panel); }
 }
 
 /* With no room for the whole footer, only "Close the lid" stays in view. */

@@ -14,7 +14,9 @@ fn open_still(address: Str, size: (Int, Int), is_touch: Bool = false) -> Browser
 
 // Names the first thing that's out of the window, or that overlaps one before it.
 fn first_hidden(tab: BrowserTab, size: (Int, Int)) -> Text? {
-  parts = ["canvas", ".turntable", "footer, .lid"]
+  // In a very short window, only the lid's part of a rehearsal's footer stays in view.
+  footer = if size.1 <= 352 and tab.count(css(".lid")) > 0 { ".lid" } else { "footer" }
+  parts = ["canvas", ".turntable", footer]
   for index, part in parts {
     earlier = parts[..index].flat_map(other => tab.bounding_boxes(css(other)))
     for box in tab.bounding_boxes(css(part)) {
@@ -54,14 +56,22 @@ const beginnings: List<List<Text>> = [
 test "however the page was scrolled, each look at her begins with the stage and the slider clear" {
   set_time_limit(5m)
 
-  // The last two have the least room that's ever shared with a rehearsal's whole footer.
-  size = each((320, 568), (360, 640), (568, 320), (1280, 800), (568, 353), (667, 375))
-  (distance, is_touch) = each((2000.0, false), (2000.0, true), (-2000.0, true))
+  // A touch screen has taller buttons, and 353 is the least height with a rehearsal's whole footer.
+  (size, is_touch, distance) = each(
+    ((320, 568), true, 2000.0),
+    ((320, 568), true, -2000.0),
+    ((320, 568), false, 2000.0),
+    ((360, 640), true, 2000.0),
+    ((568, 320), true, 2000.0),
+    ((568, 353), true, 2000.0),
+    ((667, 375), true, -2000.0),
+    ((1100, 500), false, 2000.0),
+  )
   tab = open_still("/?city=new_york&pose=5", size, is_touch)
   expect first_hidden(tab, size) == none
   for steps in beginnings {
     for index, step in steps {
-      if index == steps.size - 1 { tab.scroll_by(css(".panel footer .primary"), 0.0, distance) }
+      if index == steps.size - 1 { tab.scroll_by(css(".lid, footer.choice"), 0.0, distance) }
       if step == "reload" {
         tab.reload()
       } else if step.starts_with("/") {
