@@ -2,6 +2,9 @@ import test_tabs { BrowserTab, css, open_blank_tab }
 
 with test_tabs
 
+const slider = "Turn her to see every joint"
+const hard_to_see = "A bent joint is hard to see from this angle."
+
 fn open_still(address: Str, size: (Int, Int), is_touch: Bool = false) -> BrowserTab {
   tab = open_blank_tab()
   tab.set_frame_rate(1)
@@ -83,4 +86,9 @@ test "however the page was scrolled, each look at her begins with the stage and 
 
     expect (steps, first_hidden(tab, size)) == (steps, none)
   }
+}
+
+test "New York's fifth pose starts at an angle that hides her spine, and the page says so" {
+  tab = open_still("/?city=new_york&pose=5", (1280, 800))
+  expect tab.is_visible(slider) and tab.texts(css(".panel [role=status]")) == [hard_to_see]
 }
