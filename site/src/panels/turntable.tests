@@ -1,4 +1,8 @@
-import test_tabs { BrowserTab, css, open_blank_tab }
+import test_tabs { BrowserTab, css, open_blank_tab, wait }
+import ../rules/pose { Joint }
+import ../rules/puzzle { Puzzle }
+import ../rules/sight { is_clear }
+import ../rules/tour { City }
 
 with test_tabs
 
@@ -19,7 +23,7 @@ fn open_still(address: Str, size: (Int, Int), is_touch: Bool = false) -> Browser
 fn first_hidden(tab: BrowserTab, size: (Int, Int)) -> Text? {
   // In a very short window, only the lid's part of a rehearsal's footer stays in view.
   footer = if size.1 <= 352 and tab.count(css(".lid")) > 0 { ".lid" } else { "footer" }
-  parts = ["canvas", ".turntable", footer]
+  parts = ["canvas", ".turntable label", ".turntable [role=status]", footer]
   for index, part in parts {
     earlier = parts[..index].flat_map(other => tab.bounding_boxes(css(other)))
     for box in tab.bounding_boxes(css(part)) {
@@ -37,7 +41,7 @@ test "a peek from the knees' buttons shows the stage and the slider, and so does
   size = each((320, 568), (360, 640), (390, 800), (568, 320))
   tab = open_still("/?city=new_york&pose=5", size)
   for step in ["Drop the curtain", "Right knee: Folded", "Peek (3 free)"] { tab.click(step) }
-  expect first_hidden(tab, size) == none
+  expect first_hidden(tab, size) == none and tab.is_visible(hard_to_see)
   tab.click("Rehearse this pose")
   expect first_hidden(tab, size) == none
 }
@@ -91,4 +95,62 @@ test "however the page was scrolled, each look at her begins with the stage and 
 test "New York's fifth pose starts at an angle that hides her spine, and the page says so" {
   tab = open_still("/?city=new_york&pose=5", (1280, 800))
   expect tab.is_visible(slider) and tab.texts(css(".panel [role=status]")) == [hard_to_see]
+}
+
+// The angles, from 1 to 5, at which the words show. Neither they nor anything else move the slider.
+fn angles_with_words(tab: BrowserTab) -> List<Int> {
+  place = tab.bounding_box(css(".turntable input"))
+  var angles = List<Int>()
+  for angle in 1..=5 {
+    tab.press_in(slider, if angle == 1 { "home" } else { "right" })
+    expect tab.bounding_box(css(".turntable input")) == place
+    said = tab.texts(css(".turntable [role=status]")).join("")
+    expect said == "" or said == hard_to_see
+    if said != "" { angles.push(angle) }
+  }
+
+  angles
+}
+
+test "the words follow the slider while studying, peeking and rehearsing, and go with the switch" {
+  set_time_limit(180s)
+  tab = open_still("/?city=paris&pose=1", each((320, 568), (568, 320), (1280, 800)))
+  expect tab.attribute(slider, "aria-valuetext") == "Angle 2 of 5"
+  expect not tab.is_visible(hard_to_see) and angles_with_words(tab) == [3, 4, 5]
+  tab.click("Drop the curtain")
+  expect not tab.is_visible(hard_to_see)
+  for step in ["Peek (1 free)", "Rehearse this pose"] {
+    tab.click(step)
+    expect angles_with_words(tab) == [3, 4, 5]
+  }
+
+  tab.type(slider, "2")
+  expect tab.is_visible(hard_to_see)
+  tab.click("Hold still")
+  expect not tab.is_visible(hard_to_see)
+  for step in ["Hold still", "Spine: Left", "Close the lid"] { tab.click(step) }
+  expect not tab.is_visible(hard_to_see)
+}
+
+test "the words can show at every angle of a pose, or at none" {
+  set_time_limit(120s)
+  expect angles_with_words(open_still("/?city=paris&pose=4", (1280, 800))) == [1, 2, 3, 4, 5]
+  expect angles_with_words(open_still("/?city=paris&pose=41", (1280, 800))) == []
+}
+
+test "in each city, the words show at just the angles where a bent joint isn't clear" {
+  set_time_limit(5m)
+  tab = open_still("/", (1280, 800))
+  for city in City.all {
+    for seed in [0, 999999] {
+      Puzzle { target, facing, .. } = Puzzle.deal(city, seed)
+      expected = [1, 2, 3, 4, 5].filter(angle => {
+        held = facing.turned(10.0 * F64(angle - 3))
+        Joint.all.any(joint => target.is_bent(joint) and not is_clear(target, held, joint))
+      })
+
+      tab.visit("/?city={city.name}&pose={seed}")
+      expect angles_with_words(tab) == expected
+    }
+  }
 }
