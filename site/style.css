@@ -100,8 +100,11 @@ html:has(.coaching) { --footer-room: 12rem; }
 
 .count strong { color: #7df0dc; font: 700 2.8rem/1 var(--font-heading); }
 
-.turntable { display: flex; align-items: center; gap: 0.6rem; margin: 0; font-size: 0.85rem; }
+.turntable label { display: flex; align-items: center; gap: 0.6rem; margin: 0; font-size: 0.85rem; }
 .turntable input { flex: 1; width: 5rem; height: 1.6rem; margin: 0; }
+
+/* The line keeps its room while it's empty, so that nothing moves as the words come and go. */
+#hard-angle { min-height: 1lh; color: #ffb27a; font-size: 0.85rem; line-height: 1.3; }
 
 /* While she's studied there's no --footer-room, so the slider keeps clear of the footer itself. */
 .panel:not(:has(.joints)) .turntable { scroll-margin-bottom: 4.5rem; }

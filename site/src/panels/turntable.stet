@@ -16,16 +16,38 @@ pub view Turntable() {
   }
 
   if stillness.is_on {
-    <label id="turntable" class="turntable">
-      "Turn her to see every joint"
-      <input
-        type="range"
-        min="0"
-        max={glances.size - 1}
-        aria-valuetext="Angle {game.glance + 1} of {glances.size}"
-        value={game.glance}
-        on.input={game.turn_her_to(value)}
-      />
-    </label>
+    <div id="turntable" class="turntable">
+      <label>
+        "Turn her to see every joint"
+        <input
+          type="range"
+          min="0"
+          max={glances.size - 1}
+          aria-valuetext="Angle {game.glance + 1} of {glances.size}"
+          aria-describedby="hard-angle"
+          value={game.glance}
+          on.input={game.turn_her_to(value)}
+        />
+      </label>
+      <HardAngle key={game.address}/>
+    </div>
   }
+}
+
+// A screen reader only reads out what's added to a status that's already there. So the words are
+// drawn anew soon after it appears, and at each angle.
+view HardAngle() {
+  var has_settled = false
+  live is_hard = game.round.puzzle.hides_a_bend_at(game.glance)
+
+  task settle {
+    await sleep(500ms)
+    @has_settled = true
+  }
+
+  <div id="hard-angle" role="status">
+    if @is_hard {
+      <p key={(@has_settled, game.glance)}>"A bent joint is hard to see from this angle."</p>
+    }
+  </div>
 }

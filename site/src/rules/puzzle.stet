@@ -67,6 +67,9 @@ pub fn Puzzle.trunk(self) -> Trunk { trunk_for(@target, @facing.tilt) }
 pub fn Puzzle.clearest_glance(self) -> Glance {
   claim every glance in 0..5 { @bends_shown_at(glance) <= @bends_shown_at(result) }
 
+  // She never starts with a bend hidden if another glance would have shown them all.
+  claim every glance in 0..5 { @hides_a_bend_at(glance) or not @hides_a_bend_at(result) }
+
   from_middle_outward: List<Glance> = [1, 3, 0, 4]
   var best: Glance = 2
   for glance in from_middle_outward {
@@ -83,6 +86,14 @@ pub proof fn shows_at_some_glance(puzzle: Puzzle, joint: Joint) {
   claim any glance: Glance {
     is_clear(puzzle.target, puzzle.facing.turned(glances[glance]), joint)
   }
+}
+
+pub fn Puzzle.hides_a_bend_at(self, glance: Glance) -> Bool {
+  // README.md's angles are written out here, as they are for where she's drawn.
+  spec held = @facing.turned([-20.0, -10.0, 0.0, 10.0, 20.0][glance])
+  claim result == any joint: Joint { @target.is_bent(joint) and not is_clear(@target, held, joint) }
+
+  @bends_shown_at(glance) < @target.bend_count()
 }
 
 fn Puzzle.bends_shown_at(self, glance: Glance) -> Int {
