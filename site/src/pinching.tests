@@ -3,7 +3,7 @@ import test_tabs { BrowserTab, css, open_blank_tab, wait }
 import vectors { vec2 }
 import ./camera { Camera }
 import ./motion { Motion }
-import ./playing { positions }
+import ./playing { heading, positions }
 import ./rules/geometry { Point }
 import ./rules/pose { Pose }
 import ./rules/puzzle { Puzzle }
@@ -67,4 +67,91 @@ test "a pinch that begins on a thigh bends nothing, and one finger then does" {
   slide(tab, 1, out)
   tab.finger_up()
   expect positions(tab) == "-, -, -, Out, -, -, -"
+}
+
+// In a script, "1t" puts finger 1 on the thigh, or slides it there, and "1-" lifts it. The other
+// places are the thigh's Out dot, beside it, and on the panel.
+fn touch(tab: BrowserTab, focus: F64, script: Str) {
+  (thigh, out, beside) = landmarks(tab, focus)
+  var down = Set<Int>()
+  for step in script.words() {
+    finger = Int(step[0] - '0')
+    if step[1] == '-' {
+      tab.finger_up(finger: finger)
+      _ = down.swap_remove(finger)
+    } else if step[1] == 'p' {
+      tab.finger_down(css(".panel"), 5.0, 20.0, finger: finger)
+    } else {
+      at = match step[1] {
+        't' => thigh
+        'o' => out
+        else => beside
+      }
+
+      if down.has(finger) { slide(tab, finger, at) } else { put(tab, finger, at) }
+      _ = down.add(finger)
+    }
+  }
+}
+
+const pinches: List<Text> = [
+  // The fingers never move, so the browser doesn't take over.
+  "1t 2b 1- 2-", "1t 2b 2- 1-", "1b 2t 1- 2-", "1b 2t 2- 1-",
+  // The second finger comes late, or one goes on alone.
+  "1t 1o 2b 1- 2-", "1t 1o 2b 2- 1-", "1t 2b 2- 1o 1-", "1b 2t 1- 2o 2-",
+  // A finger comes back, or a third joins in.
+  "1t 2b 1- 1t 1- 2-", "1t 2b 1- 1t 2- 1-", "1b 2o 3t 3- 2- 1-",
+  // One finger misses the stage.
+  "1t 2p 1o 1- 2-", "1p 2t 2o 2- 1-", "1t 1o 2p 2- 1-",
+]
+
+test "no touch with a second finger bends a joint or drops the curtain, and the next tap does" {
+  set_time_limit(5m)
+  (button, focus) = each(("", -1.0), ("Drop the curtain", 1.0), ("Rehearse this pose", 0.0))
+  tab = open_on_phone()
+
+  // Only a wider window shows the mannequin while she's studied.
+  if button == "" { tab.resize(700, 900) } else { tab.click(button) }
+  wait(2s)
+  before = tab.screen()
+  for script in pinches {
+    touch(tab, focus, script)
+    expect (script, tab.screen()) == (script, before)
+  }
+
+  touch(tab, focus, "1t 1-")
+  expect positions(tab) == if button == "" { straight } else { "-, -, -, Forward, -, -, -" }
+}
+
+test "a peek in the middle of a pinch doesn't make a new touch of it" {
+  set_time_limit(120s)
+  tab = open_on_phone()
+  tab.click("Drop the curtain")
+  wait(2s)
+  (thigh, _, beside) = landmarks(tab, 1.0)
+  put(tab, 1, beside)
+  for key in ["p", "p"] { tab.press(key) }
+  touch(tab, 1.0, "2t 2- 1-")
+  expect positions(tab) == straight
+}
+
+// A test can't read the zoom. But a browser that may zoom also lets two fingers move the page, and
+// one that may not leaves the page where it is.
+test "the browser is given two fingers on the stage in every part of a round" {
+  set_time_limit(180s)
+  tab = open_on_phone()
+  steps = [
+    "Hold still", "Drop the curtain", "Peek (1 free)", "Rehearse this pose", "Spine: Left",
+    "Close the lid", "Skip to the verdict",
+  ]
+  for step in steps {
+    tab.click(step)
+    tab.scroll_by(css("canvas"), 0.0, -2000.0)
+    top = tab.bounding_box(css("h1")).y
+    put(tab, 1, (40.0, 20.0))
+    put(tab, 2, (40.0, 200.0))
+    slide(tab, 2, (40.0, 80.0))
+    for finger in [1, 2] { tab.finger_up(finger: finger) }
+    expect (step, tab.bounding_box(css("h1")).y < top) == (step, true)
+  }
 }
