@@ -44,8 +44,8 @@ main {
 }
 
 canvas { width: 100%; height: 100%; border-radius: 14px; box-shadow: 0 0 0 1px var(--line); }
-.stage-building { cursor: ew-resize; touch-action: none; }
-.stage-revealed { cursor: ew-resize; touch-action: pan-y; }
+.stage-building { cursor: ew-resize; touch-action: pinch-zoom; }
+.stage-revealed { cursor: ew-resize; touch-action: pan-y pinch-zoom; }
 .on-joint:not(.stage-revealed) { cursor: pointer; }
 
 /* The panel beside the stage */

@@ -3,6 +3,7 @@ import widgets/tooltips
 import ./band { SoundSwitch }
 import ./dice { Dice, FairDice }
 import ./game
+import ./hand
 import ./keyboard
 import ./panels/build { Build }
 import ./panels/help { Help }
@@ -17,7 +18,11 @@ import ./stillness { StillSwitch }
 with Dice = FairDice {}
 
 view Page() {
-  <div class="show dark" on.keydown={keyboard.press(event)}>
+  <div
+    class="show dark"
+    on.keydown={keyboard.press(event)}
+    on.pointerdown={hand.notice_pinch(event)}
+  >
     <header>
       <h1>"Pack the Contortionist"</h1>
       <p class="total">"{game.progress.total()} of {most_stars} stars"</p>

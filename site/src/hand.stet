@@ -1,4 +1,5 @@
 // The player's pointer on the stage. A drag only changes the answer when it's let go.
+import browser
 import ./camera { Camera }
 import ./game
 import ./grip { Grip, joint_at }
@@ -43,8 +44,18 @@ fn locate(event: PointerEvent) -> (Point, Joint?) {
   (spot, joint_at(mannequin.body, spot))
 }
 
+// Of the fingers that land before they've all lifted, the browser calls only the first primary.
+fn is_extra_finger(event: PointerEvent) -> Bool {
+  event.touch and browser.event_of(event.handle)?.as<browser.PointerEvent>()?.is_primary == false
+}
+
+// The whole page listens for this, since one finger of a pinch may miss the stage.
+pub fn notice_pinch(event: PointerEvent) {
+  if is_extra_finger(event) { let_go() }
+}
+
 pub fn press(event: PointerEvent) {
-  if event.button != 0 or @pointer_id is not none { return }
+  if event.button != 0 or @pointer_id is not none or is_extra_finger(event) { return }
   (spot, found) = locate(event)
 
   // While she's in view, a press does nothing unless it's on the mannequin.

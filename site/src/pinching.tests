@@ -102,7 +102,7 @@ const pinches: List<Text> = [
   // A finger comes back, or a third joins in.
   "1t 2b 1- 1t 1- 2-", "1t 2b 1- 1t 2- 1-", "1b 2o 3t 3- 2- 1-",
   // One finger misses the stage.
-  "1t 2p 1o 1- 2-", "1p 2t 2o 2- 1-", "1t 1o 2p 2- 1-",
+  "1t 2p 1o 1- 2-", "1p 2t 2o 2- 1-", "1t 1o 2p 2- 1-", "1p 2t 2- 1-",
 ]
 
 test "no touch with a second finger bends a joint or drops the curtain, and the next tap does" {
@@ -140,6 +140,9 @@ test "a peek in the middle of a pinch doesn't make a new touch of it" {
 test "the browser is given two fingers on the stage in every part of a round" {
   set_time_limit(180s)
   tab = open_on_phone()
+
+  // Even the drum roll's short panel has somewhere to scroll in this window.
+  tab.resize(360, 400)
   steps = [
     "Hold still", "Drop the curtain", "Peek (1 free)", "Rehearse this pose", "Spine: Left",
     "Close the lid", "Skip to the verdict",
@@ -149,9 +152,26 @@ test "the browser is given two fingers on the stage in every part of a round" {
     tab.scroll_by(css("canvas"), 0.0, -2000.0)
     top = tab.bounding_box(css("h1")).y
     put(tab, 1, (40.0, 20.0))
-    put(tab, 2, (40.0, 200.0))
-    slide(tab, 2, (40.0, 80.0))
+    put(tab, 2, (40.0, 165.0))
+    slide(tab, 2, (40.0, 50.0))
     for finger in [1, 2] { tab.finger_up(finger: finger) }
     expect (step, tab.bounding_box(css("h1")).y < top) == (step, true)
   }
+}
+
+test "one finger works again after a pinch that was interrupted" {
+  set_time_limit(120s)
+  tab = open_on_phone()
+  tab.click("Rehearse this pose")
+  touch(tab, 0.0, "1t 2b")
+  if each(false, true) {
+    tab.cancel_touch()
+  } else {
+    tab.press_in("How to play", "enter")
+    for finger in [1, 2] { tab.finger_up(finger: finger) }
+    tab.press("escape")
+  }
+
+  touch(tab, 0.0, "1t 1o 1-")
+  expect positions(tab) == "-, -, -, Out, -, -, -"
 }
