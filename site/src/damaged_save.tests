@@ -1,0 +1,44 @@
+// What the player is told when the saved stars can't be read.
+import test_tabs { BrowserTab, css, open_blank_tab }
+import ./playing { known_pose, right_answer, submit }
+
+with test_tabs
+
+const notice = "Your saved stars couldn't be read, so the tour starts again."
+const cut_short = `{"stars_by_city":{"vienna":3,"prague":2,"cai`
+const four_stars = `{"stars_by_city":{"vienna":3,"prague":2,"cairo":4}}`
+
+fn open_with_save(saved: Str?, size: (Int, Int) = (1280, 800)) -> BrowserTab {
+  tab = open_blank_tab()
+  tab.set_frame_rate(2)
+  tab.resize(size.0, size.1)
+  tab.store(:local, "tour", saved)
+  tab.visit(known_pose)
+  tab
+}
+
+fn shows_notice(tab: BrowserTab, size: (Int, Int) = (1280, 800)) -> Bool {
+  if not tab.is_visible(notice) { return false }
+  box = tab.bounding_box(css("[role=alert]", text: notice))
+  0.0 <= box.x <= F64(size.0) - box.width
+    and 0.0 <= box.y <= F64(size.1) - box.height
+    and not tab.bounding_boxes(css("canvas, header, nav")).any(other => other.overlaps(box))
+}
+
+test "a damaged save is announced, and kept aside when a win replaces it" {
+  set_time_limit(120s)
+  (saved, size) = (each(cut_short, four_stars), each((1280, 800), (360, 640)))
+  tab = open_with_save(saved, size)
+  expect shows_notice(tab, size) and tab.count(css(".itinerary .won")) == 0
+  submit(tab, right_answer)
+  tab.reload()
+  expect tab.is_visible("Paris, 3 of 3 stars") and tab.count(css(".itinerary .won")) == 3
+  expect not tab.is_visible(notice) and tab.stored(:local, "tour.unread") == saved
+}
+
+test "there's no notice with nothing saved, or with a good save" {
+  fresh = open_with_save(none)
+  expect not fresh.is_visible(notice) and fresh.is_visible("0 of 24 stars")
+  kept = open_with_save(`{"stars_by_city":{"vienna":3,"prague":2}}`)
+  expect not kept.is_visible(notice) and kept.is_visible("5 of 24 stars")
+}
