@@ -1,6 +1,6 @@
 // What the player is told when the saved stars can't be read.
-import test_tabs { BrowserTab, css, open_blank_tab }
-import ./playing { known_pose, right_answer, submit }
+import test_tabs { BrowserTab, css, open_blank_tab, wait }
+import ./playing { build, heading, known_pose, right_answer, submit }
 
 with test_tabs
 
@@ -41,4 +41,53 @@ test "there's no notice with nothing saved, or with a good save" {
   expect not fresh.is_visible(notice) and fresh.is_visible("0 of 24 stars")
   kept = open_with_save(`{"stars_by_city":{"vienna":3,"prague":2}}`)
   expect not kept.is_visible(notice) and kept.is_visible("5 of 24 stars")
+}
+
+test "however the save is cut short or mangled, the notice shows and no star is guessed" {
+  set_time_limit(180s)
+  good = `{"stars_by_city":{"vienna":3}}`
+  cuts = List.filled_by(good.size, length => Text(good.first_bytes(length)))
+  wrong_stars = ["4", "-1", "2.5", `"3"`, "null"].map(stars => good.replace("3", stars))
+  tab = open_with_save(good)
+  for saved in cuts + wrong_stars + ["null", "[]", `{"stars_by_city":[]}`, good + "}"] {
+    tab.store(:local, "tour", saved)
+    expect (saved, shows_notice(tab)) == (saved, true) and tab.is_visible("0 of 24 stars")
+    tab.store(:local, "tour", good)
+    expect not tab.is_visible(notice) and tab.is_visible("3 of 24 stars")
+  }
+}
+
+test "the notice stays in view through a miss and a rehearsal, and covers nothing" {
+  set_time_limit(180s)
+  size = each((320, 568), (568, 320))
+  tab = open_with_save(cut_short, size)
+  steps = [
+    "Hold still", "Drop the curtain", "Right knee: Folded", "Peek (1 free)",
+    "Back to the mannequin", "Close the lid", "Skip to the verdict", "Rehearse this pose",
+    "Play for stars",
+  ]
+  for step in steps {
+    tab.click(step)
+    expect shows_notice(tab, size) and tab.stored(:local, "tour") == cut_short
+    stage = tab.bounding_box(css("canvas"))
+    expect stage.y + stage.height <= F64(size.1) and stage.height >= 140.0
+    expect not tab.is_visible(css(".turntable"))
+      or not tab.bounding_box(css(".turntable")).overlaps(stage)
+  }
+}
+
+test "the notice doesn't give the verdict away, and moves no button when it goes" {
+  set_time_limit(120s)
+  size = each((1280, 800), (360, 640))
+  tab = open_with_save(cut_short, size)
+  build(tab, right_answer)
+  tab.click("Close the lid")
+  wait(1s)
+  expect heading(tab) == "Will she fit?" and shows_notice(tab, size)
+  panel = tab.bounding_box(css(".panel"))
+  wait(15s)
+  expect heading(tab) == "She fits!" and not tab.is_visible(notice)
+  expect tab.bounding_box(css(".panel")).y == panel.y
+  tab.click("On to Vienna")
+  expect not tab.is_visible(notice)
 }
