@@ -43,7 +43,20 @@ main {
   min-height: 0;
 }
 
-canvas { width: 100%; height: 100%; border-radius: 14px; box-shadow: 0 0 0 1px var(--line); }
+/* The notice takes its room from the stage, so it's always in view and moves no button. */
+.theater { display: flex; flex-direction: column; gap: 0.3rem; }
+
+.lost-stars {
+  margin: 0;
+  padding: 0.2rem 0.6rem;
+  border-radius: 8px;
+  background: #6d1730;
+  font-size: clamp(0.8rem, 1.4vw, 1rem);
+  line-height: 1.25;
+  text-align: center;
+}
+
+canvas { flex: 1; width: 100%; height: 0; min-height: 0; border-radius: 14px; box-shadow: 0 0 0 1px var(--line); }
 .stage-building { cursor: ew-resize; touch-action: pinch-zoom; }
 .stage-revealed { cursor: ew-resize; touch-action: pan-y pinch-zoom; }
 .on-joint:not(.stage-revealed) { cursor: pointer; }
@@ -243,7 +256,7 @@ dialog.help { width: 50rem; max-width: calc(100vw - 2rem); background: var(--pan
   .show { height: auto; min-height: 100dvh; max-height: none; }
   .itinerary { grid-template-columns: repeat(4, 1fr); }
   main { grid-template: auto 1fr / minmax(0, 1fr); }
-  canvas { position: sticky; top: 0; z-index: 1; height: var(--stage-height); }
+  .theater { position: sticky; top: 0; z-index: 1; height: var(--stage-height); background: var(--night); }
   .panel { overflow: visible; }
 
   /* Only words scroll while she's studied, so there's room for the slider to stay with the stage. */

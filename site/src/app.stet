@@ -33,7 +33,14 @@ view Page() {
     </header>
     <Itinerary/>
     <main>
-      <Stage/>
+      <div class="theater">
+        if game.has_lost_stars {
+          <p class="lost-stars" role="alert">
+            "Your saved stars couldn't be read, so the tour starts again."
+          </p>
+        }
+        <Stage/>
+      </div>
       // The key has each phase begin at the top of a panel that scrolls.
       <section class="panel" key={game.round.phase}>
         match game.round.phase {

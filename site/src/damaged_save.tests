@@ -1,6 +1,6 @@
 // What the player is told when the saved stars can't be read.
 import test_tabs { BrowserTab, css, open_blank_tab, wait }
-import ./playing { build, heading, known_pose, right_answer, submit }
+import ./playing { build, hear_verdict, heading, known_pose, right_answer, submit }
 
 with test_tabs
 
@@ -51,10 +51,22 @@ test "however the save is cut short or mangled, the notice shows and no star is 
   tab = open_with_save(good)
   for saved in cuts + wrong_stars + ["null", "[]", `{"stars_by_city":[]}`, good + "}"] {
     tab.store(:local, "tour", saved)
+    tab.reload()
     expect (saved, shows_notice(tab)) == (saved, true) and tab.is_visible("0 of 24 stars")
     tab.store(:local, "tour", good)
     expect not tab.is_visible(notice) and tab.is_visible("3 of 24 stars")
   }
+}
+
+test "a page that's open when the save is damaged says so, and a win saves the stars it had read" {
+  size = (320, 568)
+  tab = open_with_save(`{"stars_by_city":{"vienna":2}}`, size)
+  build(tab, right_answer)
+  tab.store(:local, "tour", cut_short)
+  expect shows_notice(tab, size)
+  hear_verdict(tab)
+  expect not tab.is_visible(notice) and tab.stored(:local, "tour.unread") == cut_short
+  expect tab.stored(:local, "tour") == `{"stars_by_city":{"vienna":2,"paris":3}}`
 }
 
 test "the notice stays in view through a miss and a rehearsal, and covers nothing" {

@@ -18,14 +18,16 @@ live saved = storage.slot("tour", Progress())
 live rehearsed = storage.slot("rehearsed", Rehearsed())
 live last_closed = storage.slot("last_closed", LastClosed())
 
-// Stars are saved as soon as they're won. Until the verdict, the page shows the tour as it was.
-var before_reveal: Progress? = none
+data Tour { progress: Progress, is_unreadable: Bool }
 
-pub live progress = if @before_reveal is some(before) and not @has_verdict {
-  before
-} else {
-  @saved.value
-}
+live saved_tour = Tour { progress: @saved.value, is_unreadable: @saved.is_unreadable }
+
+// Stars are saved as soon as they're won. Until the verdict, the page shows the tour as it was.
+var before_reveal: Tour? = none
+live tour = if @before_reveal is some(before) and not @has_verdict { before } else { @saved_tour }
+
+pub live progress = @tour.progress
+pub live has_lost_stars = @tour.is_unreadable
 
 // An address such as /?city=prague&pose=12 always opens on the same pose.
 var dealt = match (router.query("pose") else "").to_int() {
@@ -115,7 +117,7 @@ pub fn close_lid() {
   @movement.begin_reveal(@round)
   forget_link()
 
-  @before_reveal = @saved.value
+  @before_reveal = @saved_tour
   (city, pose, stars) = (@round.puzzle.city, @round.puzzle.target, @round.stars_won())
   @last_closed.change(it => it.record(city, pose))
   if stars > 0 { @saved.change(it => it.record(city, stars)) }
