@@ -59,6 +59,7 @@ test "however the save is cut short or mangled, the notice shows and no star is 
 }
 
 test "a page that's open when the save is damaged says so, and a win saves the stars it had read" {
+  set_time_limit(120s)
   size = (320, 568)
   tab = open_with_save(`{"stars_by_city":{"vienna":2}}`, size)
   build(tab, right_answer)

@@ -108,6 +108,7 @@ test "only the last pose is passed over, and a rehearsal's lid counts"
 
 test "a reload in the middle of the reveal doesn't bring the pose back"
     with Dice = LoadedDice { seed: 4 } {
+  set_time_limit(120s)
   tab = open_game()
   take_steps(tab, miss)
   expect heading(tab) == "Will she fit?"

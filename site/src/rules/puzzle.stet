@@ -91,7 +91,9 @@ pub proof fn shows_at_some_glance(puzzle: Puzzle, joint: Joint) {
 pub fn Puzzle.hides_a_bend_at(self, glance: Glance) -> Bool {
   // README.md's angles are written out here, as they are for where she's drawn.
   spec held = @facing.turned([-20.0, -10.0, 0.0, 10.0, 20.0][glance])
-  claim result == any joint: Joint { @target.is_bent(joint) and not is_clear(@target, held, joint) }
+  claim result == any joint: Joint {
+    @target.is_bent(joint) and not is_clear(@target, held, joint)
+  }
 
   @bends_shown_at(glance) < @target.bend_count()
 }
