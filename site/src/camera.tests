@@ -1,7 +1,7 @@
 // A joint that nothing covers is still no use if it's out of the picture.
-import test_tabs { BrowserTab, TestColor, css, open_blank_tab, wait }
+import test_tabs { BrowserTab, TestColor, css, wait }
 import ./motion { Motion }
-import ./playing { build, known_pose, open_game, positions }
+import ./playing { Device, build, is_in_window, known_pose, open_game, positions }
 import ./rules/pose { every_pose }
 import ./rules/puzzle { Puzzle }
 import ./rules/round { Round }
@@ -145,15 +145,13 @@ test "a phone shows her while she demonstrates, whichever way it's held" with te
   wait(1s)
   box = tab.bounding_box(css("canvas"))
   expect shows_her(tab)
-  expect 0.0 <= box.x <= F64(width) - box.width and 0.0 <= box.y <= F64(height) - box.height
+  expect is_in_window(box, (width, height))
 }
 
 test "a phone that's held sideways opens with the foot of the stage in view" with test_tabs {
-  tab = open_blank_tab()
-  tab.resize(844, 390)
-  tab.visit(known_pose)
-  box = tab.bounding_box(css("canvas"))
-  expect box.y + box.height <= 390.0
+  size = (844, 390)
+  tab = open_game(known_pose, Device { size })
+  expect is_in_window(tab.bounding_box(css("canvas")), size)
 }
 
 test "on a phone, a tap takes the joint that's drawn under the finger" with test_tabs {
@@ -179,7 +177,7 @@ test "a rehearsal opens with both figures whole, and the lid's button in the win
   expect tab.is_visible("6 joints differ")
   for target in [css("canvas"), css(".differing"), css(".lid")] {
     box = tab.bounding_box(target)
-    expect 0.0 <= box.x <= F64(width) - box.width and 0.0 <= box.y <= F64(height) - box.height
+    expect is_in_window(box, (width, height))
   }
 
   box = tab.bounding_box(css("canvas"))

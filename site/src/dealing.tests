@@ -1,27 +1,18 @@
 // What a fresh deal may be, once the lid has been closed.
-import test_tabs { BrowserTab, css, open_blank_tab }
+import test_tabs
 import ./dice { Dice }
-import ./playing { heading, her_pose, known_pose, open_game, right_answer }
+import ./playing { calm_device, heading, her_pose, known_pose, open_game, right_answer, take_steps }
 
 with test_tabs
-
-// With reduced motion, the verdict comes at once.
-fn open_quick_game(address: Str) -> BrowserTab {
-  tab = open_blank_tab()
-  tab.set_frame_rate(1)
-  tab.set_reduced_motion(true)
-  tab.visit(address)
-  tab
-}
 
 const miss: List<Text> = ["Drop the curtain", "Spine: Left", "Close the lid"]
 
 test "sixty misses in New York never bring the same pose twice running" {
   set_time_limit(5m)
-  tab = open_quick_game("/?city=new_york&pose=1")
+  tab = open_game("/?city=new_york&pose=1", calm_device)
   for _ in 0..60 {
     missed = her_pose(tab)
-    for step in miss + ["Try a new pose"] { tab.click(step) }
+    take_steps(tab, miss + ["Try a new pose"])
     expect her_pose(tab) != missed
   }
 }
@@ -37,24 +28,9 @@ LoadedDice is Dice {
 const known = ": back. Left elbow: to head. Right hip: out."
 const fit: List<Text> = ["Drop the curtain"] + right_answer + ["Close the lid"]
 
-// A step is an address, a city, "reload" or a button.
-fn take_steps(tab: BrowserTab, steps: [Text]) {
-  for step in steps {
-    if step == "reload" {
-      tab.reload()
-    } else if step.starts_with("/") {
-      tab.visit(step)
-    } else if step is "Paris" | "Vienna" | "Prague" {
-      tab.click(css(".itinerary button", text: step))
-    } else {
-      tab.click(step)
-    }
-  }
-}
-
 fn expect_no_way_to_deal_it_again() {
   (ending, again) = each((miss, "Try a new pose"), (fit, "Play an encore here"))
-  tab = open_quick_game("/?city=paris")
+  tab = open_game("/?city=paris", calm_device)
   expect her_pose(tab) == known
 
   ways: List<List<Text>> = [
@@ -88,7 +64,7 @@ test "nor does it come back facing the other way" with Dice = LoadedDice { seed:
 test "a link to the pose that was just shown earns stars, and takes no rehearsed pose's place"
     with Dice = LoadedDice { seed: 4 } {
   set_time_limit(120s)
-  tab = open_quick_game(known_pose)
+  tab = open_game(known_pose, calm_device)
   take_steps(tab, miss + [known_pose])
   expect heading(tab) == "Study her pose" and her_pose(tab) == known
   take_steps(tab, fit)
@@ -100,7 +76,7 @@ test "a link to the pose that was just shown earns stars, and takes no rehearsed
 test "only the last pose is passed over, and a rehearsal's lid counts"
     with Dice = LoadedDice { seed: 4 } {
   set_time_limit(120s)
-  tab = open_quick_game(known_pose)
+  tab = open_game(known_pose, calm_device)
   take_steps(tab, miss + ["Try a new pose", "Rehearse this pose", "Spine: Left", "Close the lid"])
   tab.click("Play for stars")
   expect her_pose(tab) == known
@@ -119,7 +95,8 @@ test "a reload in the middle of the reveal doesn't bring the pose back"
 test "tabs that close lids by turns keep each other's poses, even if one slept through it"
     with Dice = LoadedDice { seed: 4 } {
   set_time_limit(120s)
-  (first, second) = (open_quick_game(known_pose), open_quick_game("/?city=prague&pose=4"))
+  (first, second) =
+    (open_game(known_pose, calm_device), open_game("/?city=prague&pose=4", calm_device))
   in_prague = her_pose(second)
   for step in miss {
     for tab in [first, second] { tab.click(step) }
@@ -138,7 +115,7 @@ test "tabs that close lids by turns keep each other's poses, even if one slept t
 test "the pose is passed over even if its save was damaged, or nothing can be saved"
     with Dice = LoadedDice { seed: 4 } {
   set_time_limit(120s)
-  tab = open_quick_game(known_pose)
+  tab = open_game(known_pose, calm_device)
   tab.store(:local, "last_closed", each(`{"pose_by_city":{}}`, `{"pose_by_ci`))
   tab.set_storage_full(each(false, true))
   take_steps(tab, miss + ["Try a new pose"])

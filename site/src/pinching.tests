@@ -1,9 +1,9 @@
 // Two fingers on the stage.
-import test_tabs { BrowserTab, css, open_blank_tab, wait }
+import test_tabs { BrowserTab, css, wait }
 import vectors { vec2 }
 import ./camera { Camera }
 import ./motion { Motion }
-import ./playing { heading, positions }
+import ./playing { Device, open_game, positions }
 import ./rules/geometry { Point }
 import ./rules/pose { Pose }
 import ./rules/puzzle { Puzzle }
@@ -15,16 +15,9 @@ with test_tabs
 
 type Pixel = (F64, F64)
 
+const link = "/?city=venice&pose=13"
+const phone = Device { size: (360, 640), frame_rate: 2, has_touch: true }
 const straight = "-, -, -, -, -, -, -"
-
-fn open_on_phone() -> BrowserTab {
-  tab = open_blank_tab()
-  tab.set_frame_rate(2)
-  tab.add_touch_screen()
-  tab.resize(360, 640)
-  tab.visit("/?city=venice&pose=13")
-  tab
-}
 
 // The middle of the mannequin's left thigh, its Out dot, and the bare stage beside it.
 fn landmarks(tab: BrowserTab, focus: F64) -> (Pixel, Pixel, Pixel) {
@@ -52,7 +45,7 @@ fn slide(tab: BrowserTab, finger: Int, to: Pixel) {
 
 test "a pinch that begins on a thigh bends nothing, and one finger then does" {
   set_time_limit(120s)
-  tab = open_on_phone()
+  tab = open_game(link, phone)
   tab.click("Rehearse this pose")
   (thigh, out, beside) = landmarks(tab, 0.0)
   put(tab, 1, thigh)
@@ -108,7 +101,7 @@ const pinches: List<Text> = [
 test "no touch with a second finger bends a joint or drops the curtain, and the next tap does" {
   set_time_limit(5m)
   (button, focus) = each(("", -1.0), ("Drop the curtain", 1.0), ("Rehearse this pose", 0.0))
-  tab = open_on_phone()
+  tab = open_game(link, phone)
 
   // Only a wider window shows the mannequin while she's studied.
   if button == "" { tab.resize(700, 900) } else { tab.click(button) }
@@ -125,7 +118,7 @@ test "no touch with a second finger bends a joint or drops the curtain, and the 
 
 test "a peek in the middle of a pinch doesn't make a new touch of it" {
   set_time_limit(120s)
-  tab = open_on_phone()
+  tab = open_game(link, phone)
   tab.click("Drop the curtain")
   wait(2s)
   (thigh, _, beside) = landmarks(tab, 1.0)
@@ -139,7 +132,7 @@ test "a peek in the middle of a pinch doesn't make a new touch of it" {
 // one that may not leaves the page where it is.
 test "the browser is given two fingers on the stage in every part of a round" {
   set_time_limit(180s)
-  tab = open_on_phone()
+  tab = open_game(link, phone)
 
   // Even the drum roll's short panel has somewhere to scroll in this window.
   tab.resize(360, 400)
@@ -161,7 +154,7 @@ test "the browser is given two fingers on the stage in every part of a round" {
 
 test "one finger works again after a pinch that was interrupted" {
   set_time_limit(120s)
-  tab = open_on_phone()
+  tab = open_game(link, phone)
   tab.click("Rehearse this pose")
   touch(tab, 0.0, "1t 2b")
   if each(false, true) {

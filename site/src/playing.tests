@@ -1,19 +1,61 @@
 // Steps and questions that the page tests share.
-import test_tabs { BrowserTab, TestColor, css, open_blank_tab, wait }
+import test_tabs { BoundingBox, BrowserTab, TestColor, css, open_blank_tab, wait }
 import ./camera { Camera }
 import ./rules/geometry { Point }
+import ./rules/tour { City }
 
 // Here her spine is bent back, her left hand is at her head, and her right leg is out.
 // She's turned 35 degrees to her right, and the mannequin 55 degrees to its left.
 pub const known_pose = "/?city=paris&pose=4"
 pub const right_answer: List<Text> = ["Spine: Back", "Left elbow: To head", "Right hip: Out"]
 
-pub fn open_game(address: Str = known_pose, browser: Str = "tab") -> BrowserTab {
+pub type WindowSize = (Int, Int)
+
+// A test runs every frame, so one that doesn't watch the picture is quicker with fewer of them.
+pub data Device {
+  size: WindowSize = (1280, 800),
+  frame_rate: Int = 5,
+  has_touch: Bool = false,
+  reduces_motion: Bool = false,
+}
+
+// With reduced motion, she starts out holding still, and the verdict comes at once.
+pub const calm_device = Device { frame_rate: 1, reduces_motion: true }
+
+// `saved` has the keys and texts that are in the browser's storage before the page loads.
+pub fn open_game(
+  address: Str = known_pose,
+  device: Device = Device {},
+  saved: [(Str, Str)] = [],
+  browser: Str = "tab",
+) -> BrowserTab {
   tab = open_blank_tab(browser)
-  tab.set_frame_rate(5)
+  tab.set_frame_rate(device.frame_rate)
+  if device.has_touch { tab.add_touch_screen() }
+  tab.resize(device.size.0, device.size.1)
+  tab.set_reduced_motion(device.reduces_motion)
+  for (key, text) in saved { tab.store(:local, key, text) }
   tab.visit(address)
-  wait(500ms)
   tab
+}
+
+// A step is an address, a city, "reload" or a button.
+pub fn take_steps(tab: BrowserTab, steps: [Text]) {
+  for step in steps {
+    if step == "reload" {
+      tab.reload()
+    } else if step.starts_with("/") {
+      tab.visit(step)
+    } else if City.all.any(city => city.label == step) {
+      tab.click(css(".itinerary button", text: step))
+    } else {
+      tab.click(step)
+    }
+  }
+}
+
+pub fn is_in_window(box: BoundingBox, size: WindowSize) -> Bool {
+  0.0 <= box.x <= F64(size.0) - box.width and 0.0 <= box.y <= F64(size.1) - box.height
 }
 
 pub fn build(tab: BrowserTab, bends: [Text]) {

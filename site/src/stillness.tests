@@ -1,9 +1,9 @@
-import test_tabs { BrowserTab, TestColor, css, open_blank_tab, wait }
+import test_tabs { BrowserTab, TestColor, css, wait }
 import ./camera { Camera }
 import ./motion { Motion }
 import ./playing {
-  build, color, copy_link, hear_verdict, heading, her_pose, known_pose, letter_at, open_game,
-  positions, rehearse,
+  Device, build, color, copy_link, heading, hear_verdict, her_pose, is_in_window, known_pose,
+  letter_at, open_game, positions, rehearse,
 }
 import ./rules/puzzle { Puzzle }
 import ./rules/round { Round }
@@ -17,20 +17,6 @@ const slider = "Turn her to see every joint"
 const link = "/?city=paris&pose=41"
 
 fn is_pressed(tab: BrowserTab) -> Bool { tab.attribute(switch, "aria-pressed") == "true" }
-
-fn open_still(address: Str = link) -> BrowserTab {
-  tab = open_game(address)
-  tab.click(switch)
-  tab
-}
-
-fn open_with_reduced_motion() -> BrowserTab {
-  tab = open_blank_tab()
-  tab.set_frame_rate(5)
-  tab.set_reduced_motion(true)
-  tab.visit(link)
-  tab
-}
 
 // The colors along a line that slants across her and her trunk, from its floor to her chest.
 fn picture(tab: BrowserTab) -> List<TestColor> {
@@ -77,7 +63,7 @@ test "the switch starts off, stops her, and lets her go again by keyboard" {
 
 test "with reduced motion the switch starts on, until the player turns it off" {
   set_time_limit(120s)
-  tab = open_with_reduced_motion()
+  tab = open_game(link, Device { reduces_motion: true })
   expect is_pressed(tab) and is_still(tab)
   tab.click(switch)
   tab.reload()
@@ -116,7 +102,7 @@ test "two tabs share the switch" {
 
 test "the switch works when it can't be saved, and a mangled save leaves it to the device" {
   set_time_limit(120s)
-  tab = open_with_reduced_motion()
+  tab = open_game(link, Device { reduces_motion: true })
   tab.store(:local, "still", "perhaps")
   tab.reload()
   expect is_pressed(tab)
@@ -127,7 +113,8 @@ test "the switch works when it can't be saved, and a mangled save leaves it to t
 
 test "she's still during a peek, and the switch costs no bend, no Undo and no star" {
   set_time_limit(120s)
-  tab = open_still()
+  tab = open_game(link)
+  tab.click(switch)
   build(tab, ["Spine: Left"])
   tab.click("Peek (1 free)")
   expect is_still(tab)
@@ -160,7 +147,8 @@ test "in a rehearsal she's still, and the switch leaves the count and the hint" 
 
 test "the switch doesn't skip the reveal" {
   set_time_limit(120s)
-  tab = open_still()
+  tab = open_game(link)
+  tab.click(switch)
   build(tab, ["Spine: Right", "Left elbow: Forward", "Right elbow: Forward"])
   tab.click("Close the lid")
 
@@ -177,7 +165,7 @@ test "the switch doesn't skip the reveal" {
 }
 
 test "reduced motion skips the reveal, even with the switch off" {
-  tab = open_with_reduced_motion()
+  tab = open_game(link, Device { reduces_motion: true })
   tab.click(switch)
   build(tab, ["Spine: Right"])
   tab.click("Close the lid")
@@ -185,7 +173,8 @@ test "reduced motion skips the reveal, even with the switch off" {
 }
 
 test "the switch isn't part of a link" {
-  tab = open_still()
+  tab = open_game(link)
+  tab.click(switch)
   expect tab.address() == link and copy_link(tab) == link
   friend = open_game(link, browser: "friend")
   expect her_pose(friend) == ": left. Left elbow: forward. Right elbow: forward."
@@ -194,7 +183,8 @@ test "the switch isn't part of a link" {
 
 test "a fresh deal with the switch on is what its seed gives with it off, and stays so" {
   set_time_limit(120s)
-  tab = open_still()
+  tab = open_game(link)
+  tab.click(switch)
   tab.click("{each("Vienna", "Kyoto", "New York")}, 0 of 3 stars")
   dealt = her_pose(tab)
   expect her_pose(open_game(copy_link(tab), browser: "friend")) == dealt
@@ -204,17 +194,13 @@ test "a fresh deal with the switch on is what its seed gives with it off, and st
 
 test "on a phone, the title and the buttons at the top fit the window and keep apart" {
   set_time_limit(120s)
-  (width, height) = each((320, 568), (360, 640), (390, 800), (844, 390))
-  tab = open_blank_tab()
-  tab.set_frame_rate(1)
-  if each(false, true) { tab.add_touch_screen() }
-  tab.resize(width, height)
-  tab.visit(link)
+  size = each((320, 568), (360, 640), (390, 800), (844, 390))
+  tab = open_game(link, Device { size, frame_rate: 1, has_touch: each(false, true) })
   tab.click(switch)
   boxes = tab.bounding_boxes(css("h1, header > button"))
   expect boxes.size == 5 and not tab.overflows_horizontally(css("h1"))
   for index, box in boxes {
-    expect 0.0 <= box.x <= F64(width) - box.width
+    expect is_in_window(box, size)
     expect not boxes[..index].any(other => other.overlaps(box))
     expect index == 0 or min(box.width, box.height) >= 32.0
   }
@@ -236,7 +222,8 @@ test "the slider is only there while she's in view and holding still" {
 
 test "the slider brings out a joint that's hidden, and she stays where she's put" {
   set_time_limit(120s)
-  tab = open_still(known_pose)
+  tab = open_game(known_pose)
+  tab.click(switch)
   expect tab.value(slider) == "2"
 
   // Her right shin, in its white tights, only reaches this far out as she turns to the audience.
@@ -257,7 +244,8 @@ test "the slider brings out a joint that's hidden, and she stays where she's put
 
 test "in a rehearsal the slider turns her, and leaves the bends, Undo, the hint and the keys" {
   set_time_limit(120s)
-  tab = open_still("/?city=venice&pose=13")
+  tab = open_game("/?city=venice&pose=13")
+  tab.click(switch)
   rehearse(tab, ["Spine: Back", "Hint"])
   wait(1s)
   before = picture(tab)
@@ -275,7 +263,8 @@ test "in a rehearsal the slider turns her, and leaves the bends, Undo, the hint 
 
 test "each deal starts at its own clearest angle" {
   set_time_limit(120s)
-  tab = open_still("/?city=new_york&pose=1")
+  tab = open_game("/?city=new_york&pose=1")
+  tab.click(switch)
   var angles = Set<Text>()
   for _ in 0..6 {
     seed = (copy_link(tab).cut_last('=').1 else "").to_int() else panic("it should hold a seed")
@@ -293,15 +282,12 @@ test "each deal starts at its own clearest angle" {
 
 test "on a phone, the slider is in the window beside the stage, and nothing covers it" {
   set_time_limit(120s)
-  (width, height) = each((320, 568), (360, 640), (390, 800), (844, 390))
-  tab = open_blank_tab()
-  tab.set_frame_rate(1)
-  tab.resize(width, height)
-  tab.visit(link)
+  size = each((320, 568), (360, 640), (390, 800), (844, 390))
+  tab = open_game(link, Device { size, frame_rate: 1 })
   for step in [switch, "Rehearse this pose"] {
     tab.click(step)
     box = tab.bounding_box(css(".turntable input"))
-    expect 0.0 <= box.x <= F64(width) - box.width and 0.0 <= box.y <= F64(height) - box.height
+    expect is_in_window(box, size)
     expect not tab.bounding_boxes(css("canvas, footer")).any(other => other.overlaps(box))
   }
 }

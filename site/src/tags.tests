@@ -54,7 +54,7 @@ test "in Istanbul, the foot of her folded leg is marked L, but only in a rehears
 
   // She's almost still at this end of her turn, and is back there every five seconds.
   tab = open_game("/?city=istanbul&pose=5")
-  wait(900ms)
+  wait(1400ms)
   expect tags.map(tag => letter_at(tab, tag.center)).join("") == "----"
   rehearse(tab, [])
   wait(5s)

@@ -38,7 +38,7 @@ test "a hint rings its joint alone on both figures, and a mirror image rings not
   rehearse(tab, ["Spine: Back", "Right elbow: To head", "Left hip: Out", "Hint"])
 
   // Her rock has come back to its middle after each of these waits.
-  wait(2s)
+  wait(2500ms)
   expect rings(tab, hers.reflected()) == []
   for step in ["Left knee: Folded", "Hint"] { tab.click(step) }
   wait(2500ms)

@@ -1,7 +1,7 @@
-import test_tabs { BrowserTab, css, open_blank_tab, wait }
+import test_tabs { BrowserTab, css, wait }
 import ../playing {
-  build, can_see_her, color, copy_link, current_city, hear_verdict, heading, her_pose, is_wood,
-  known_pose, open_game, positions, rehearse, right_answer, submit,
+  Device, build, can_see_her, color, copy_link, current_city, heading, hear_verdict, her_pose,
+  is_wood, known_pose, open_game, positions, rehearse, right_answer, submit, take_steps,
 }
 
 with test_tabs
@@ -43,20 +43,18 @@ test "a miss can be rehearsed again and again, and a fit then earns nothing" {
 
 test "Play for stars, another city and a reload each end a rehearsal, but its own city doesn't" {
   set_time_limit(120s)
-  (steps, city) = each(
-    (["Play for stars"][..], "Paris"),
-    (["Close the lid", "Skip to the verdict", "Play for stars"][..], "Paris"),
-    (["Kyoto, 0 of 3 stars"][..], "Kyoto"),
-    (["reload"][..], "Paris"),
-  )
+  endings: List<(List<Text>, Text)> = [
+    (["Play for stars"], "Paris"),
+    (["Close the lid", "Skip to the verdict", "Play for stars"], "Paris"),
+    (["Kyoto, 0 of 3 stars"], "Kyoto"),
+    (["reload"], "Paris"),
+  ]
+  (steps, city) = each(endings)
   tab = open_game()
   rehearsed = her_pose(tab)
   rehearse(tab, ["Spine: Left", "Paris, 0 of 3 stars"])
   expect heading(tab) == "Rehearsal"
-  for step in steps {
-    if step == "reload" { tab.reload() } else { tab.click(step) }
-  }
-
+  take_steps(tab, steps)
   expect heading(tab) == "Study her pose" and her_pose(tab) != rehearsed
   expect current_city(tab) == "{city}, 0 of 3 stars"
   build(tab, [])
@@ -123,8 +121,7 @@ test "a pose is forgotten after ten others in its city" {
 
 test "in New York, no fresh deal is one of the ten poses before it, even after a reload" {
   set_time_limit(5m)
-  tab = open_game("/?city=new_york")
-  tab.set_frame_rate(1)
+  tab = open_game("/?city=new_york", Device { frame_rate: 1 })
   var dealt: List<Text> = [her_pose(tab)]
   for count in 1..=30 {
     rehearse(tab, ["Play for stars"])
@@ -250,10 +247,7 @@ test "Undo and Reset clear a hint, and a press that changes nothing doesn't" {
 test "saved stars outlast a rehearsal, and the next try for stars gets no help" {
   set_time_limit(120s)
   saved = `{"stars_by_city":{"paris":3}}`
-  tab = open_blank_tab()
-  tab.set_frame_rate(5)
-  tab.store(:local, "tour", saved)
-  tab.visit(known_pose)
+  tab = open_game(saved: [("tour", saved)])
   expect tab.is_visible("3 of 24 stars")
   rehearse(tab, ["Spine: Left", "Hint"])
   hear_verdict(tab)
