@@ -1,7 +1,7 @@
 // A joint that nothing covers is still no use if it's out of the picture.
 import test_tabs { BrowserTab, TestColor, css, wait }
 import ./motion { Motion }
-import ./playing { Device, build, is_in_window, known_pose, open_game, positions }
+import ./playing { Device, build, is_in_window, known_pose, open_game, pixel, positions }
 import ./rules/pose { every_pose }
 import ./rules/puzzle { Puzzle }
 import ./rules/round { Round }
@@ -22,9 +22,10 @@ fn cropping(figure: Figure, focus: F64, sizes: [(F64, F64)] = canvases) -> List<
     bone => [0.0, 1.0].map(end => (as_seen(figure.at + bone.along(end)), bone.radius(end)))
   )
   sizes.filter(((width, height)) => {
-    Camera { origin, scale } = Camera(width, height, focus)
+    camera = Camera(width, height, focus)
     not balls.all(((center, radius)) => {
-      (x, y, margin) = (origin.x + center.x * scale, origin.y - center.y * scale, radius * scale)
+      (x, y) = pixel(camera, center.x, center.y)
+      margin = radius * camera.scale
       margin <= x <= width - margin and margin <= y <= height - margin
     })
   })

@@ -25,7 +25,7 @@ LoadedDice is Dice {
 }
 
 // Seed 49 gives this pose too, facing the other way.
-const known = ": back. Left elbow: to head. Right hip: out."
+const known = "Spine: back. Left elbow: to head. Right hip: out."
 const fit: List<Text> = ["Drop the curtain"] + right_answer + ["Close the lid"]
 
 fn expect_no_way_to_deal_it_again() {

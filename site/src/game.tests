@@ -1,6 +1,6 @@
 import test_tabs { css, wait }
 import ./playing {
-  build, current_city, heading, known_pose, open_game, positions, right_answer, submit,
+  build, copy_link, current_city, heading, known_pose, open_game, positions, right_answer, submit,
 }
 
 with test_tabs
@@ -74,11 +74,10 @@ test "a mangled address or save opens in Paris" {
 test "a copied link shows a friend the same pose" {
   tab = open_game()
   tab.click("Kyoto, 0 of 3 stars")
-  tab.click("Copy a link to this pose")
-  query = (tab.copied() else "").cut('?').1 else panic("the link should name the pose")
+  link = copy_link(tab)
   submit(tab, ["Left knee: Folded"])
 
-  friend = open_game("/?{query}")
+  friend = open_game(link)
   submit(friend, ["Left knee: Folded"])
   expect current_city(friend) == "Kyoto, 0 of 3 stars"
   expect friend.count(css(".mistakes li")) >= 3

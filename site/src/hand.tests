@@ -1,7 +1,7 @@
 // The mannequin is turned 55 degrees, so a centimeter to its left is drawn 0.57 right and 0.18 up,
 // and a centimeter forward is drawn 0.82 right and 0.13 down. The base of its spine is at (96, 97).
 import test_tabs { BrowserTab, css, wait }
-import ./playing { build, color, heading, is_wood, open_game, pixel, positions }
+import ./playing { build, camera_of, color, heading, is_wood, open_game, pixel, positions }
 
 with test_tabs
 
@@ -13,7 +13,7 @@ const right_knee_held_out = (68.0, 84.0)
 const right_knee_held_forward = (122.0, 96.0)
 
 fn point(tab: BrowserTab, spot: (F64, F64)) {
-  (x, y) = pixel(tab, spot.0, spot.1)
+  (x, y) = pixel(camera_of(tab), spot.0, spot.1)
   tab.point_at(css("canvas"), x, y)
 }
 
@@ -122,7 +122,8 @@ test "a limb goes to the dot that's drawn, when the keys have turned the mannequ
 
 test "an interrupted touch changes nothing, and nor does a second finger" {
   tab = ready_to_build()
-  (from, to) = (pixel(tab, 90.0, 72.0), pixel(tab, 68.0, 84.0))
+  camera = camera_of(tab)
+  (from, to) = (pixel(camera, 90.0, 72.0), pixel(camera, 68.0, 84.0))
   tab.finger_down(css("canvas"), from.0, from.1)
   tab.finger_move(css("canvas"), to.0, to.1)
   tab.finger_down(css("canvas"), from.0, from.1, finger: 2)

@@ -1,10 +1,7 @@
 // Two fingers on the stage.
 import test_tabs { BrowserTab, css, wait }
-import vectors { vec2 }
-import ./camera { Camera }
 import ./motion { Motion }
-import ./playing { Device, open_game, positions }
-import ./rules/geometry { Point }
+import ./playing { Device, Pixel, camera_of, open_game, pixel, positions }
 import ./rules/pose { Pose }
 import ./rules/puzzle { Puzzle }
 import ./rules/round { Round }
@@ -12,8 +9,6 @@ import ./rules/sight { as_seen, tip }
 import ./scene { Scene }
 
 with test_tabs
-
-type Pixel = (F64, F64)
 
 const link = "/?city=venice&pose=13"
 const phone = Device { size: (360, 640), frame_rate: 2, has_touch: true }
@@ -23,16 +18,12 @@ const straight = "-, -, -, -, -, -, -"
 fn landmarks(tab: BrowserTab, focus: F64) -> (Pixel, Pixel, Pixel) {
   round = Round(Puzzle.deal(:venice, 13))
   mannequin = Scene(round, Motion(round)).mannequin
-  box = tab.bounding_box(css("canvas"))
-  camera = Camera(box.width, box.height, focus)
+  camera = camera_of(tab, focus: focus)
   base = as_seen(mannequin.at).xy()
   thigh = base + as_seen(mannequin.body.hinge(:left_hip).pointer.along(0.5)).xy()
   out = base + tip(Pose.straight().bent(:left_hip, :out), round.puzzle.mannequin_facing, :left_hip)
-  (pixel_of(camera, thigh), pixel_of(camera, out), pixel_of(camera, thigh - vec2(60.0, 20.0)))
-}
-
-fn pixel_of(camera: Camera, spot: Point) -> Pixel {
-  (camera.origin.x + spot.x * camera.scale, camera.origin.y - spot.y * camera.scale)
+  beside = pixel(camera, thigh.x - 60.0, thigh.y - 20.0)
+  (pixel(camera, thigh.x, thigh.y), pixel(camera, out.x, out.y), beside)
 }
 
 fn put(tab: BrowserTab, finger: Int, at: Pixel) {

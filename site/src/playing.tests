@@ -70,16 +70,24 @@ pub fn positions(tab: BrowserTab) -> Text {
   lit.join(", ").replace("Straight", "-")
 }
 
-// The pixel that shows a spot, given in centimeters right of and above the middle of the floor.
-pub fn pixel(tab: BrowserTab, right: F64, up: F64) -> (F64, F64) {
+pub type Pixel = (F64, F64)
+
+// `focus` only matters on a small canvas. Its default is the mannequin, as it is while building.
+pub fn camera_of(tab: BrowserTab, focus: F64 = 1.0) -> Camera {
   box = tab.bounding_box(css("canvas"))
-  Camera { origin, scale } = Camera(box.width, box.height, 1.0)
-  (origin.x + right * scale, origin.y - up * scale)
+  Camera(box.width, box.height, focus)
 }
 
+// The pixel that shows a spot, given in centimeters right of and above the middle of the floor.
+// This checks the page's own sums, so it doesn't borrow them.
+pub fn pixel(camera: Camera, right: F64, up: F64) -> Pixel {
+  (camera.origin.x + right * camera.scale, camera.origin.y - up * camera.scale)
+}
+
+pub fn color_at(tab: BrowserTab, at: Pixel) -> TestColor { tab.color_at(css("canvas"), at.0, at.1) }
+
 pub fn color(tab: BrowserTab, right: F64, up: F64) -> TestColor {
-  (x, y) = pixel(tab, right, up)
-  tab.color_at(css("canvas"), x, y)
+  color_at(tab, pixel(camera_of(tab), right, up))
 }
 
 pub fn is_wood(it: TestColor) -> Bool { it.g > 105 and it.r > it.g + 20 and it.g > it.b + 40 }
@@ -113,7 +121,9 @@ pub fn current_city(tab: BrowserTab) -> Text { tab.name_of(css(".itinerary [aria
 
 // Her bends, as a screen reader is told them while she's studied.
 pub fn her_pose(tab: BrowserTab) -> Text {
-  tab.name_of(css("canvas")).cut_text("Spine").1 else panic("she should be in view")
+  told = tab.name_of(css("canvas"))
+  start = told.find_bytes("Spine") else panic("she should be in view")
+  told[start..]
 }
 
 pub fn copy_link(tab: BrowserTab) -> Text {

@@ -1,9 +1,8 @@
 import test_tabs { BrowserTab, TestColor, css, wait }
-import ./camera { Camera }
 import ./motion { Motion }
 import ./playing {
-  Device, build, color, copy_link, heading, hear_verdict, her_pose, is_in_window, known_pose,
-  letter_at, open_game, positions, rehearse,
+  Device, build, camera_of, color, color_at, copy_link, heading, hear_verdict, her_pose,
+  is_in_window, known_pose, letter_at, open_game, pixel, positions, rehearse,
 }
 import ./rules/puzzle { Puzzle }
 import ./rules/round { Round }
@@ -20,11 +19,10 @@ fn is_pressed(tab: BrowserTab) -> Bool { tab.attribute(switch, "aria-pressed") =
 
 // The colors along a line that slants across her and her trunk, from its floor to her chest.
 fn picture(tab: BrowserTab) -> List<TestColor> {
-  box = tab.bounding_box(css("canvas"))
-  Camera { origin, scale } = Camera(box.width, box.height, 0.0)
+  camera = camera_of(tab, focus: 0.0)
   List.filled_by(24, step => {
     (right, up) = (-142.0 + 3.0 * F64(step), 5.0 * F64(step))
-    tab.color_at(css("canvas"), origin.x + right * scale, origin.y - up * scale)
+    color_at(tab, pixel(camera, right, up))
   })
 }
 
@@ -177,7 +175,7 @@ test "the switch isn't part of a link" {
   tab.click(switch)
   expect tab.address() == link and copy_link(tab) == link
   friend = open_game(link, browser: "friend")
-  expect her_pose(friend) == ": left. Left elbow: forward. Right elbow: forward."
+  expect her_pose(friend) == "Spine: left. Left elbow: forward. Right elbow: forward."
   expect her_pose(tab) == her_pose(friend) and not is_pressed(friend)
 }
 

@@ -1,7 +1,6 @@
-import test_tabs { BrowserTab, css }
-import ../camera { Camera }
+import test_tabs { BrowserTab }
 import ../motion { Motion }
-import ../playing { open_game, right_answer, submit }
+import ../playing { camera_of, color_at, open_game, pixel, right_answer, submit }
 import ../rules/geometry { Facing }
 import ../rules/pose { Joint, Side, every_pose }
 import ../rules/puzzle { Puzzle }
@@ -155,8 +154,7 @@ test "painted limbs keep their lengths while they rock, swing and turn into line
 // Follows a straight run of bones across the canvas's pixels, as far as the dark outline, and
 // returns how long the run must be to look like that. The run's first quarter may be covered.
 fn measure(tab: BrowserTab, figure: Figure, side: Side, first: Part, last: Part) -> F64 {
-  box = tab.bounding_box(css("canvas"))
-  Camera { origin, scale } = Camera(box.width, box.height, 0.0)
+  camera = camera_of(tab, focus: 0.0)
   start = as_seen(figure.at + figure.body.bone(first, side).start)
   span = as_seen(figure.at + figure.body.bone(last, side).end()) - start
   drawn = span.xy().length()
@@ -164,8 +162,7 @@ fn measure(tab: BrowserTab, figure: Figure, side: Side, first: Part, last: Part)
   var distance = drawn * 0.25
   while distance < drawn + 12.0 {
     spot = start + span * (distance / drawn)
-    found = tab.color_at(css("canvas"), origin.x + spot.x * scale, origin.y - spot.y * scale)
-    if found.g < 50 { break }
+    if color_at(tab, pixel(camera, spot.x, spot.y)).g < 50 { break }
     distance += if distance < drawn - 4.0 { 2.0 } else { 0.25 }
   }
 

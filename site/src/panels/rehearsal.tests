@@ -172,7 +172,7 @@ test "a tab that slept through another's rehearsals isn't dealt their poses" {
   tab.store(:local, "rehearsed", saved, is_heard: false)
   for _ in 0..20 {
     for city in ["Paris", "New York"] { tab.click("{city}, 0 of 3 stars") }
-    words = "Spine{her_pose(tab)}".split('.').list()[..7]
+    words = her_pose(tab).split('.').list()[..7]
     names = words.map(it => (it.cut(':').1 else "").trim().replace(" bent", "").replace(" ", "_"))
     expect saved.contains(`["`) and not saved.contains(`["` + names.join(`","`) + `"]`)
   }
