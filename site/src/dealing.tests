@@ -123,3 +123,33 @@ test "the pose is passed over even if its save was damaged, or nothing can be sa
   take_steps(tab, ["Vienna", "Paris"])
   expect her_pose(tab) != known
 }
+
+const two_stars = `{"stars_by_city":{"vienna":2}}`
+
+test "every save is read and written as it always has been" {
+  bends = `["back","to_head","straight","straight","out","straight","straight"]`
+  rehearsed = `{"poses_by_city":{"paris":[` + bends + `]}}`
+  tab = open_game("/?city=paris&pose=49", calm_device, saved: [
+    ("tour", two_stars),
+    ("still", "false"),
+    ("sound", "false"),
+    ("rehearsed", rehearsed[..]),
+  ])
+  expect heading(tab) == "Rehearsal" and tab.is_visible("2 of 24 stars")
+  for switch in ["Sound", "Hold still"] { expect tab.attribute(switch, "aria-pressed") == "false" }
+  take_steps(tab, ["Spine: Left", "Close the lid"])
+  expect tab.stored(:local, "rehearsed") == rehearsed
+  expect tab.stored(:local, "last_closed") == `{"pose_by_city":{"paris":` + bends + `}}`
+}
+
+test "damage to the saved poses costs no stars and gets no notice, and they're saved afresh" {
+  tab = open_game(known_pose, calm_device, saved: [
+    ("tour", two_stars),
+    ("rehearsed", `{"poses_by_ci`),
+    ("last_closed", `{"pose_by_ci`),
+  ])
+  expect heading(tab) == "Study her pose" and tab.is_visible("2 of 24 stars")
+  expect not tab.is_visible("Your saved stars couldn't be read, so the tour starts again.")
+  take_steps(tab, ["Rehearse this pose", known_pose])
+  expect heading(tab) == "Rehearsal"
+}

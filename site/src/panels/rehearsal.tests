@@ -1,7 +1,7 @@
 import test_tabs { BrowserTab, css, wait }
 import ../playing {
-  Device, build, can_see_her, color, copy_link, current_city, heading, hear_verdict, her_pose,
-  is_wood, known_pose, open_game, positions, rehearse, right_answer, submit, take_steps,
+  Device, build, calm_device, can_see_her, color, copy_link, current_city, heading, hear_verdict,
+  her_pose, is_wood, known_pose, open_game, positions, rehearse, right_answer, submit, take_steps,
 }
 
 with test_tabs
@@ -221,6 +221,19 @@ test "a mirror image is called one, and swapping sides mends it in one step" {
   expect help(tab) == "Every joint matches" and tab.is_disabled("Hint")
   tab.click("Undo")
   expect help(tab) == "4 joints differ" and tab.is_enabled("Hint")
+}
+
+test "a lean is given as a lean, in the list of mistakes and in a hint" {
+  tab = open_game("/?city=paris&pose=41", calm_device)
+  build(tab, ["Spine: Right", "Left elbow: Forward", "Right elbow: Forward"])
+  tab.click("Close the lid")
+  expect heading(tab) == "A mirror image!" and tab.texts(css(".mistakes strong")) == ["Spine"]
+  expect tab.texts(css(".mistakes small")) == ["Hers: leaning left. Yours: leaning right."]
+
+  rehearse(tab, ["Spine: Back", "Hint"])
+  expect hint(tab) == "1 joint differs | Spine: wrong bend. Hers: leaning left."
+  tab.click("Close the lid")
+  expect tab.is_visible("1 joint is wrong. The dotted lines show what she did.")
 }
 
 test "a mirror image with an extra bend isn't called one" {
