@@ -83,15 +83,6 @@ test "she rocks on the page, even if reduced motion is asked for after it has op
   expect 2 <= sightings <= 8
 }
 
-test "every position of every joint has a button, and they all fit a small phone" {
-  tab = open_game()
-  tab.resize(320, 640)
-  build(tab, [])
-  expect tab.count(css(".joint button")) == 5 + 2 * (4 + 4 + 3)
-  expect not tab.overflows_horizontally(css("html"))
-  expect not tab.overflows_horizontally(css(".joints"))
-}
-
 test "each position's button puts its own joint in that position" {
   set_time_limit(120s)
   tab = open_game()

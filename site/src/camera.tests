@@ -1,7 +1,7 @@
 // A joint that nothing covers is still no use if it's out of the picture.
-import test_tabs { BrowserTab, TestColor, css, wait }
+import test_tabs { css }
 import ./motion { Motion }
-import ./playing { Device, build, is_in_window, known_pose, open_game, pixel, positions }
+import ./playing { build, open_game, pixel, positions }
 import ./rules/pose { every_pose }
 import ./rules/puzzle { Puzzle }
 import ./rules/round { Round }
@@ -118,43 +118,6 @@ test "in a rehearsal, the mannequin is in the picture in every pose, however it'
   }
 }
 
-// Her costume is teal, and darker than the dots on the mannequin's joints.
-fn is_satin(it: TestColor) -> Bool { it.g > 120 and it.g > 3 * it.r }
-
-// This looks over the middle of the canvas without asking the camera where anything is.
-fn shows_her(tab: BrowserTab) -> Bool {
-  box = tab.bounding_box(css("canvas"))
-  shares = List.filled_by(11, step => 0.3 + 0.04 * F64(step))
-  shares.any(
-    x => shares.any(y => is_satin(tab.color_at(css("canvas"), x * box.width, y * box.height)))
-  )
-}
-
-test "a phone shows her while she demonstrates, whichever way it's held" with test_tabs {
-  set_time_limit(120s)
-  (width, height) = each((320, 568), (390, 844), (568, 320), (844, 390))
-  tab = open_game()
-  tab.resize(width, height)
-  wait(500ms)
-  expect shows_her(tab)
-
-  build(tab, ["Right knee: Folded"])
-  expect not shows_her(tab)
-
-  // The page may have scrolled to reach those buttons, and the stage has to come along.
-  tab.click("Peek (1 free)")
-  wait(1s)
-  box = tab.bounding_box(css("canvas"))
-  expect shows_her(tab)
-  expect is_in_window(box, (width, height))
-}
-
-test "a phone that's held sideways opens with the foot of the stage in view" with test_tabs {
-  size = (844, 390)
-  tab = open_game(known_pose, Device { size })
-  expect is_in_window(tab.bounding_box(css("canvas")), size)
-}
-
 test "on a phone, a tap takes the joint that's drawn under the finger" with test_tabs {
   tab = open_game()
   tab.resize(390, 844)
@@ -168,18 +131,12 @@ test "on a phone, a tap takes the joint that's drawn under the finger" with test
   expect positions(tab) == "-, -, -, -, -, Half bent, -"
 }
 
-test "a rehearsal opens with both figures whole, and the lid's button in the window"
-    with test_tabs {
+test "a rehearsal opens with both figures whole" with test_tabs {
   set_time_limit(120s)
   (width, height) = each((1280, 800), (390, 800), (844, 390))
   tab = open_game("/?city=istanbul&pose=5")
   tab.resize(width, height)
   tab.click("Rehearse this pose")
-  expect tab.is_visible("6 joints differ")
-  for target in [css("canvas"), css(".differing"), css(".lid")] {
-    box = tab.bounding_box(target)
-    expect is_in_window(box, (width, height))
-  }
 
   box = tab.bounding_box(css("canvas"))
   var round = Round(Puzzle.deal(:istanbul, 5))

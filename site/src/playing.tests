@@ -145,3 +145,24 @@ pub fn letter_at(tab: BrowserTab, center: Point) -> Str {
   )
   if is_inked { "R" } else { "L" }
 }
+
+// The colors along a line that slants across her and her trunk, from its floor to her chest.
+pub fn picture(tab: BrowserTab) -> List<TestColor> {
+  camera = camera_of(tab, focus: 0.0)
+  List.filled_by(24, step => {
+    (right, up) = (-142.0 + 3.0 * F64(step), 5.0 * F64(step))
+    color_at(tab, pixel(camera, right, up))
+  })
+}
+
+// After two seconds, the picture is the same at every half second of the next ten.
+pub fn is_still(tab: BrowserTab) -> Bool {
+  wait(2s)
+  settled = picture(tab)
+  for _ in 0..20 {
+    wait(500ms)
+    if picture(tab) != settled { return false }
+  }
+
+  true
+}

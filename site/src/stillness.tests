@@ -1,8 +1,9 @@
+// The "Hold still" switch. The slider that comes with it has panels/turntable.tests.
 import test_tabs { BrowserTab, TestColor, css, wait }
 import ./motion { Motion }
 import ./playing {
-  Device, build, camera_of, color, color_at, copy_link, heading, hear_verdict, her_pose,
-  is_in_window, known_pose, letter_at, open_game, pixel, positions, rehearse,
+  Device, build, color, copy_link, heading, hear_verdict, her_pose, is_still, letter_at, open_game,
+  picture, positions, rehearse,
 }
 import ./rules/puzzle { Puzzle }
 import ./rules/round { Round }
@@ -12,31 +13,9 @@ import ./scene { Scene }
 with test_tabs
 
 const switch = "Hold still"
-const slider = "Turn her to see every joint"
 const link = "/?city=paris&pose=41"
 
 fn is_pressed(tab: BrowserTab) -> Bool { tab.attribute(switch, "aria-pressed") == "true" }
-
-// The colors along a line that slants across her and her trunk, from its floor to her chest.
-fn picture(tab: BrowserTab) -> List<TestColor> {
-  camera = camera_of(tab, focus: 0.0)
-  List.filled_by(24, step => {
-    (right, up) = (-142.0 + 3.0 * F64(step), 5.0 * F64(step))
-    color_at(tab, pixel(camera, right, up))
-  })
-}
-
-// After two seconds, the picture is the same at every half second of the next ten.
-fn is_still(tab: BrowserTab) -> Bool {
-  wait(2s)
-  settled = picture(tab)
-  for _ in 0..20 {
-    wait(500ms)
-    if picture(tab) != settled { return false }
-  }
-
-  true
-}
 
 // One change could be a cut, so this asks for a new picture three times running.
 fn rocks(tab: BrowserTab) -> Bool {
@@ -188,104 +167,4 @@ test "a fresh deal with the switch on is what its seed gives with it off, and st
   expect her_pose(open_game(copy_link(tab), browser: "friend")) == dealt
   tab.click(switch)
   expect her_pose(tab) == dealt
-}
-
-test "on a phone, the title and the buttons at the top fit the window and keep apart" {
-  set_time_limit(120s)
-  size = each((320, 568), (360, 640), (390, 800), (844, 390))
-  tab = open_game(link, Device { size, frame_rate: 1, has_touch: each(false, true) })
-  tab.click(switch)
-  boxes = tab.bounding_boxes(css("h1, header > button"))
-  expect boxes.size == 5 and not tab.overflows_horizontally(css("h1"))
-  for index, box in boxes {
-    expect is_in_window(box, size)
-    expect not boxes[..index].any(other => other.overlaps(box))
-    expect index == 0 or min(box.width, box.height) >= 32.0
-  }
-}
-
-test "the slider is only there while she's in view and holding still" {
-  tab = open_game(link)
-  expect not tab.is_visible(slider)
-  steps = [
-    (switch, true), ("Drop the curtain", false), ("Peek (1 free)", true),
-    ("Rehearse this pose", true), (switch, false), (switch, true), ("Spine: Back", true),
-    ("Close the lid", false),
-  ]
-  for (step, is_there) in steps {
-    tab.click(step)
-    expect tab.is_visible(slider) == is_there
-  }
-}
-
-test "the slider brings out a joint that's hidden, and she stays where she's put" {
-  set_time_limit(120s)
-  tab = open_game(known_pose)
-  tab.click(switch)
-  expect tab.value(slider) == "2"
-
-  // Her right shin, in its white tights, only reaches this far out as she turns to the audience.
-  var sightings = List<Bool>()
-  for key in ["home", "right", "right", "right", "right"] {
-    tab.press_in(slider, key)
-    wait(500ms)
-    sightings.push([80.0, 83.0, 86.0].any(up => color(tab, -158.0, up).b > 160))
-  }
-
-  expect sightings == [false, false, false, true, true]
-  expect tab.attribute(slider, "aria-valuetext") == "Angle 5 of 5" and is_still(tab)
-  turned = picture(tab)
-  for step in [switch, switch, "Drop the curtain", "Peek (1 free)"] { tab.click(step) }
-  wait(2s)
-  expect picture(tab) == turned and tab.value(slider) == "4"
-}
-
-test "in a rehearsal the slider turns her, and leaves the bends, Undo, the hint and the keys" {
-  set_time_limit(120s)
-  tab = open_game("/?city=venice&pose=13")
-  tab.click(switch)
-  rehearse(tab, ["Spine: Back", "Hint"])
-  wait(1s)
-  before = picture(tab)
-  tab.point_at(css(".turntable input"), 3.0, 12.0)
-  tab.pointer_down()
-  tab.pointer_up()
-  expect is_still(tab) and picture(tab) != before and tab.value(slider) == "0"
-  expect tab.texts(css(".coaching p")) == ["3 joints differ", "Right elbow: forgotten."]
-
-  tab.press_in(slider, "2")
-  expect positions(tab) == "Back, To head, -, -, -, -, -"
-  for _ in 0..2 { tab.press_in(slider, "ctrl+z") }
-  expect positions(tab) == "-, -, -, -, -, -, -" and tab.is_disabled("Undo")
-}
-
-test "each deal starts at its own clearest angle" {
-  set_time_limit(120s)
-  tab = open_game("/?city=new_york&pose=1")
-  tab.click(switch)
-  var angles = Set<Text>()
-  for _ in 0..6 {
-    seed = (copy_link(tab).cut_last('=').1 else "").to_int() else panic("it should hold a seed")
-    expect tab.value(slider) == "{Puzzle.deal(:new_york, seed).clearest_glance()}"
-    angles.add(tab.value(slider))
-    tab.type(slider, "0")
-    rehearse(tab, [])
-
-    // The toast about the link lies over this button.
-    tab.press_in("Play for stars", "enter")
-  }
-
-  expect angles.size > 1
-}
-
-test "on a phone, the slider is in the window beside the stage, and nothing covers it" {
-  set_time_limit(120s)
-  size = each((320, 568), (360, 640), (390, 800), (844, 390))
-  tab = open_game(link, Device { size, frame_rate: 1 })
-  for step in [switch, "Rehearse this pose"] {
-    tab.click(step)
-    box = tab.bounding_box(css(".turntable input"))
-    expect is_in_window(box, size)
-    expect not tab.bounding_boxes(css("canvas, footer")).any(other => other.overlaps(box))
-  }
 }

@@ -1,5 +1,9 @@
-import test_tabs { BrowserTab, css }
-import ../playing { Device, WindowSize, calm_device, is_in_window, open_game, take_steps }
+// What the slider does and says. Where it is in the window is tested in layout.tests.
+import test_tabs { BrowserTab, css, wait }
+import ../playing {
+  Device, calm_device, color, copy_link, is_still, known_pose, open_game, picture, positions,
+  rehearse,
+}
 import ../rules/pose { Joint }
 import ../rules/puzzle { Puzzle }
 import ../rules/sight { is_clear }
@@ -7,71 +11,82 @@ import ../rules/tour { City }
 
 with test_tabs
 
+const switch = "Hold still"
 const slider = "Turn her to see every joint"
 const hard_to_see = "A bent joint is hard to see from this angle."
 
-// Names the first thing that's out of the window, or that overlaps one before it.
-fn first_hidden(tab: BrowserTab, size: WindowSize) -> Text? {
-  // In a very short window, only the lid's part of a rehearsal's footer stays in view.
-  footer = if size.1 <= 352 and tab.count(css(".lid")) > 0 { ".lid" } else { "footer" }
-  parts = ["canvas", ".turntable label", ".turntable [role=status]", footer]
-  for index, part in parts {
-    earlier = parts[..index].flat_map(other => tab.bounding_boxes(css(other)))
-    for box in tab.bounding_boxes(css(part)) {
-      if not is_in_window(box, size) or earlier.any(other => other.overlaps(box)) { return part }
-    }
+test "the slider is only there while she's in view and holding still" {
+  tab = open_game("/?city=paris&pose=41")
+  expect not tab.is_visible(slider)
+  steps = [
+    (switch, true), ("Drop the curtain", false), ("Peek (1 free)", true),
+    ("Rehearse this pose", true), (switch, false), (switch, true), ("Spine: Back", true),
+    ("Close the lid", false),
+  ]
+  for (step, is_there) in steps {
+    tab.click(step)
+    expect tab.is_visible(slider) == is_there
   }
-
-  none
 }
 
-test "a peek from the knees' buttons shows the stage and the slider, and so does its rehearsal" {
-  set_time_limit(180s)
-  size = each((320, 568), (360, 640), (390, 800), (568, 320))
-  tab = open_game("/?city=new_york&pose=5", Device { ..calm_device, size })
-  for step in ["Drop the curtain", "Right knee: Folded", "Peek (3 free)"] { tab.click(step) }
-  expect first_hidden(tab, size) == none and tab.is_visible(hard_to_see)
-  tab.click("Rehearse this pose")
-  expect first_hidden(tab, size) == none
+test "the slider brings out a joint that's hidden, and she stays where she's put" {
+  set_time_limit(120s)
+  tab = open_game(known_pose)
+  tab.click(switch)
+  expect tab.value(slider) == "2"
+
+  // Her right shin, in its white tights, only reaches this far out as she turns to the audience.
+  var sightings = List<Bool>()
+  for key in ["home", "right", "right", "right", "right"] {
+    tab.press_in(slider, key)
+    wait(500ms)
+    sightings.push([80.0, 83.0, 86.0].any(up => color(tab, -158.0, up).b > 160))
+  }
+
+  expect sightings == [false, false, false, true, true]
+  expect tab.attribute(slider, "aria-valuetext") == "Angle 5 of 5" and is_still(tab)
+  turned = picture(tab)
+  for step in [switch, switch, "Drop the curtain", "Peek (1 free)"] { tab.click(step) }
+  wait(2s)
+  expect picture(tab) == turned and tab.value(slider) == "4"
 }
 
-// Each of these goes on from the one before, and ends as studying, a peek or a rehearsal begins.
-const beginnings: List<List<Text>> = [
-  ["Kyoto, 0 of 3 stars"],
-  ["reload"],
-  ["Drop the curtain", "Spine: Left", "Peek (1 free)"],
-  ["Back to the mannequin", "Close the lid", "Try a new pose"],
-  ["Rehearse this pose"],
-  ["Play for stars"],
-  ["Drop the curtain", "Spine: Left", "Close the lid", "Rehearse this pose"],
-  ["Close the lid", "Rehearse this pose"],
-  ["/?city=paris&pose=4", "Rehearse this pose", "/?city=paris&pose=4"],
-  ["reload"],
-]
+test "in a rehearsal the slider turns her, and leaves the bends, Undo, the hint and the keys" {
+  set_time_limit(120s)
+  tab = open_game("/?city=venice&pose=13")
+  tab.click(switch)
+  rehearse(tab, ["Spine: Back", "Hint"])
+  wait(1s)
+  before = picture(tab)
+  tab.point_at(css(".turntable input"), 3.0, 12.0)
+  tab.pointer_down()
+  tab.pointer_up()
+  expect is_still(tab) and picture(tab) != before and tab.value(slider) == "0"
+  expect tab.texts(css(".coaching p")) == ["3 joints differ", "Right elbow: forgotten."]
 
-test "however the page was scrolled, each look at her begins with the stage and the slider clear" {
-  set_time_limit(5m)
+  tab.press_in(slider, "2")
+  expect positions(tab) == "Back, To head, -, -, -, -, -"
+  for _ in 0..2 { tab.press_in(slider, "ctrl+z") }
+  expect positions(tab) == "-, -, -, -, -, -, -" and tab.is_disabled("Undo")
+}
 
-  // A touch screen has taller buttons, and 353 is the least height with a rehearsal's whole footer.
-  (size, has_touch, distance) = each(
-    ((320, 568), true, 2000.0),
-    ((320, 568), true, -2000.0),
-    ((320, 568), false, 2000.0),
-    ((360, 640), true, 2000.0),
-    ((568, 320), true, 2000.0),
-    ((568, 353), true, 2000.0),
-    ((667, 375), true, -2000.0),
-    ((1100, 500), false, 2000.0),
-  )
-  tab = open_game("/?city=new_york&pose=5", Device { ..calm_device, size, has_touch })
-  expect first_hidden(tab, size) == none
-  for steps in beginnings {
-    last = steps.size - 1
-    take_steps(tab, steps[..last])
-    tab.scroll_by(css(".lid, footer.choice"), 0.0, distance)
-    take_steps(tab, steps[last..])
-    expect (steps, first_hidden(tab, size)) == (steps, none)
+test "each deal starts at its own clearest angle" {
+  set_time_limit(120s)
+  tab = open_game("/?city=new_york&pose=1")
+  tab.click(switch)
+  var angles = Set<Text>()
+  for _ in 0..6 {
+    seed = (copy_link(tab).cut_last('=').1 else "").to_int() else panic("it should hold a seed")
+    expect tab.value(slider) == "{Puzzle.deal(:new_york, seed).clearest_glance()}"
+    angles.add(tab.value(slider))
+    tab.type(slider, "0")
+    rehearse(tab, [])
+
+    // The toast about the link lies over this button.
+    tab.press_in("Play for stars", "enter")
   }
+
+  expect angles.size > 1
 }
 
 test "New York's fifth pose starts at an angle that hides her spine, and the page says so" {
@@ -109,9 +124,9 @@ test "the words follow the slider while studying, peeking and rehearsing, and go
 
   tab.type(slider, "2")
   expect tab.is_visible(hard_to_see)
-  tab.click("Hold still")
+  tab.click(switch)
   expect not tab.is_visible(hard_to_see)
-  for step in ["Hold still", "Spine: Left", "Close the lid"] { tab.click(step) }
+  for step in [switch, "Spine: Left", "Close the lid"] { tab.click(step) }
   expect not tab.is_visible(hard_to_see)
 }
 
