@@ -1,7 +1,10 @@
-// What a fresh deal may be, once the lid has been closed.
-import test_tabs
+// What a link or a fresh deal opens with, once a lid has been closed or a pose rehearsed.
+import test_tabs { BrowserTab }
 import ./dice { Dice }
-import ./playing { calm_device, heading, her_pose, known_pose, open_game, right_answer, take_steps }
+import ./playing {
+  Device, calm_device, copy_link, heading, hear_verdict, her_pose, known_pose, open_game, positions,
+  rehearse, right_answer, submit, take_steps,
+}
 
 with test_tabs
 
@@ -82,6 +85,14 @@ test "only the last pose is passed over, and a rehearsal's lid counts"
   expect her_pose(tab) == known
 }
 
+test "a reload after a miss doesn't deal the pose whose answer was just shown"
+    with Dice = LoadedDice { seed: 4 } {
+  tab = open_game()
+  submit(tab, ["Spine: Left"])
+  tab.reload()
+  expect her_pose(tab) != known
+}
+
 test "a reload in the middle of the reveal doesn't bring the pose back"
     with Dice = LoadedDice { seed: 4 } {
   set_time_limit(120s)
@@ -122,6 +133,121 @@ test "the pose is passed over even if its save was damaged, or nothing can be sa
   expect her_pose(tab) != known
   take_steps(tab, ["Vienna", "Paris"])
   expect her_pose(tab) != known
+}
+
+const reason = "The link opened this way because you've rehearsed its pose lately."
+
+test "a link to a rehearsed pose opens as its rehearsal, but earns a friend stars" {
+  set_time_limit(120s)
+  tab = open_game()
+  rehearse(tab, right_answer)
+  link = copy_link(tab)
+  expect link == known_pose and not tab.is_visible(reason)
+  hear_verdict(tab)
+  expect heading(tab) == "She fits!" and tab.is_visible("0 of 24 stars")
+
+  tab.visit(link)
+  expect heading(tab) == "Rehearsal" and tab.is_visible(reason)
+  expect positions(tab) == "-, -, -, -, -, -, -"
+  tab.reload()
+  expect heading(tab) == "Study her pose"
+
+  friend = open_game(link, browser: "friend")
+  submit(friend, right_answer)
+  expect friend.is_visible("3 of 24 stars")
+}
+
+// Each of these seeds gives another pose, and none gives the known one.
+fn rehearse_in_paris(tab: BrowserTab, seeds: [Int]) {
+  for seed in seeds {
+    tab.visit("/?city=paris&pose={seed}")
+    rehearse(tab, [])
+  }
+}
+
+test "a pose is remembered through nine others in its city, and opening its link renews it" {
+  set_time_limit(180s)
+  tab = open_game()
+  rehearse(tab, [])
+  rehearse_in_paris(tab, [11, 12, 13, 14, 15, 16, 17, 18, 19])
+  for step in ["Spine: Left", "Close the lid", "Skip to the verdict"] { tab.click(step) }
+  rehearse(tab, ["Vienna, 0 of 3 stars"])
+  rehearse(tab, [])
+  tab.visit(known_pose)
+  expect heading(tab) == "Rehearsal"
+
+  rehearse_in_paris(tab, [20])
+  tab.visit(known_pose)
+  expect heading(tab) == "Rehearsal"
+  tab.visit("/?city=paris&pose=11")
+  expect heading(tab) == "Study her pose"
+}
+
+test "a pose is forgotten after ten others in its city" {
+  set_time_limit(180s)
+  tab = open_game()
+  rehearse(tab, [])
+  rehearse_in_paris(tab, [11, 12, 13, 14, 15, 16, 17, 18, 19, 20])
+  tab.visit(known_pose)
+  submit(tab, right_answer)
+  expect tab.is_visible("3 of 24 stars")
+}
+
+test "in New York, no fresh deal is one of the ten poses before it, even after a reload" {
+  set_time_limit(5m)
+  tab = open_game("/?city=new_york", Device { frame_rate: 1 })
+  var dealt: List<Text> = [her_pose(tab)]
+  for count in 1..=30 {
+    rehearse(tab, ["Play for stars"])
+    expect not dealt[max(count - 10, 0)..].has(her_pose(tab))
+    if count % 5 == 0 {
+      tab.reload()
+      tab.click("New York, 0 of 3 stars")
+      expect not dealt[max(count - 10, 0)..].has(her_pose(tab))
+    }
+
+    dealt.push(her_pose(tab))
+  }
+
+  // Seeds that were passed over mustn't put the link out of step with the stage.
+  expect her_pose(open_game(copy_link(tab), browser: "friend")) == dealt[30]
+}
+
+test "two tabs that rehearse by turns keep each other's poses" {
+  set_time_limit(120s)
+  (first, second) = (open_game(), open_game("/?city=paris&pose=11"))
+  rehearse(first, [])
+  rehearse(second, [])
+  first.visit("/?city=paris&pose=11")
+  second.visit(known_pose)
+  expect heading(first) == "Rehearsal" and heading(second) == "Rehearsal"
+}
+
+test "a rehearsal in one tab doesn't spoil a try that's already open in another" {
+  set_time_limit(120s)
+  (trying, rehearsing) = (open_game(), open_game())
+  rehearse(rehearsing, [])
+  submit(trying, right_answer)
+  expect trying.is_visible("3 of 24 stars")
+}
+
+// The dice start every deal from the same seed, so these ten are the first that it could pick.
+test "a tab that slept through another's rehearsals isn't dealt their poses"
+    with Dice = LoadedDice { seed: 4 } {
+  set_time_limit(120s)
+  awake = open_game("/?city=new_york", browser: "awake")
+  var rehearsed = List<Text>()
+  for _ in 0..10 {
+    rehearsed.push(her_pose(awake))
+    rehearse(awake, ["Play for stars"])
+  }
+
+  sleeper = open_game("/?city=new_york")
+  expect her_pose(sleeper) == rehearsed[0]
+  take_steps(sleeper, ["Paris"])
+  sleeper.store(:local, "rehearsed", awake.stored(:local, "rehearsed"), is_heard: false)
+  take_steps(sleeper, ["New York"])
+  expect not rehearsed.has(her_pose(sleeper)) and her_pose(sleeper) == her_pose(awake)
 }
 
 const two_stars = `{"stars_by_city":{"vienna":2}}`

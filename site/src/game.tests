@@ -137,14 +137,6 @@ test "a copied link shows a friend the same pose" {
   expect friend.texts(css(".mistakes li")) == tab.texts(css(".mistakes li"))
 }
 
-test "a reload after a miss doesn't deal the pose whose answer was just shown" {
-  tab = open_game()
-  missed = tab.name_of(css("canvas"))
-  submit(tab, ["Spine: Left"])
-  tab.reload()
-  expect tab.name_of(css("canvas")) != missed
-}
-
 test "a link stays in the address until its round ends, however that happens" {
   set_time_limit(180s)
   link = each(known_pose, "/?city=paris", "/?pose=4")

@@ -1,7 +1,7 @@
 import test_tabs { BrowserTab, css, wait }
 import ../playing {
-  Device, build, calm_device, can_see_her, color, copy_link, current_city, heading, hear_verdict,
-  her_pose, is_wood, known_pose, open_game, positions, rehearse, right_answer, submit, take_steps,
+  build, calm_device, can_see_her, color, current_city, heading, hear_verdict, her_pose, is_wood,
+  open_game, positions, rehearse, right_answer, submit, take_steps,
 }
 
 with test_tabs
@@ -59,123 +59,6 @@ test "Play for stars, another city and a reload each end a rehearsal, but its ow
   expect current_city(tab) == "{city}, 0 of 3 stars"
   build(tab, [])
   expect positions(tab) == "-, -, -, -, -, -, -" and not can_see_her(tab)
-}
-
-const reason = "The link opened this way because you've rehearsed its pose lately."
-
-test "a link to a rehearsed pose opens as its rehearsal, but earns a friend stars" {
-  set_time_limit(120s)
-  tab = open_game()
-  rehearse(tab, right_answer)
-  link = copy_link(tab)
-  expect link == known_pose and not tab.is_visible(reason)
-  hear_verdict(tab)
-  expect heading(tab) == "She fits!" and tab.is_visible("0 of 24 stars")
-
-  tab.visit(link)
-  expect heading(tab) == "Rehearsal" and tab.is_visible(reason)
-  expect positions(tab) == "-, -, -, -, -, -, -"
-  tab.reload()
-  expect heading(tab) == "Study her pose"
-
-  friend = open_game(link, browser: "friend")
-  submit(friend, right_answer)
-  expect friend.is_visible("3 of 24 stars")
-}
-
-// Each of these seeds gives another pose, and none gives the known one.
-fn rehearse_in_paris(tab: BrowserTab, seeds: [Int]) {
-  for seed in seeds {
-    tab.visit("/?city=paris&pose={seed}")
-    rehearse(tab, [])
-  }
-}
-
-test "a pose is remembered through nine others in its city, and opening its link renews it" {
-  set_time_limit(180s)
-  tab = open_game()
-  rehearse(tab, [])
-  rehearse_in_paris(tab, [11, 12, 13, 14, 15, 16, 17, 18, 19])
-  for step in ["Spine: Left", "Close the lid", "Skip to the verdict"] { tab.click(step) }
-  rehearse(tab, ["Vienna, 0 of 3 stars"])
-  rehearse(tab, [])
-  tab.visit(known_pose)
-  expect heading(tab) == "Rehearsal"
-
-  rehearse_in_paris(tab, [20])
-  tab.visit(known_pose)
-  expect heading(tab) == "Rehearsal"
-  tab.visit("/?city=paris&pose=11")
-  expect heading(tab) == "Study her pose"
-}
-
-test "a pose is forgotten after ten others in its city" {
-  set_time_limit(180s)
-  tab = open_game()
-  rehearse(tab, [])
-  rehearse_in_paris(tab, [11, 12, 13, 14, 15, 16, 17, 18, 19, 20])
-  tab.visit(known_pose)
-  submit(tab, right_answer)
-  expect tab.is_visible("3 of 24 stars")
-}
-
-test "in New York, no fresh deal is one of the ten poses before it, even after a reload" {
-  set_time_limit(5m)
-  tab = open_game("/?city=new_york", Device { frame_rate: 1 })
-  var dealt: List<Text> = [her_pose(tab)]
-  for count in 1..=30 {
-    rehearse(tab, ["Play for stars"])
-    expect not dealt[max(count - 10, 0)..].has(her_pose(tab))
-    if count % 5 == 0 {
-      tab.reload()
-      tab.click("New York, 0 of 3 stars")
-      expect not dealt[max(count - 10, 0)..].has(her_pose(tab))
-    }
-
-    dealt.push(her_pose(tab))
-  }
-
-  // Seeds that were passed over mustn't put the link out of step with the stage.
-  expect her_pose(open_game(copy_link(tab), browser: "friend")) == dealt[30]
-}
-
-test "two tabs that rehearse by turns keep each other's poses" {
-  set_time_limit(120s)
-  (first, second) = (open_game(), open_game("/?city=paris&pose=11"))
-  rehearse(first, [])
-  rehearse(second, [])
-  first.visit("/?city=paris&pose=11")
-  second.visit(known_pose)
-  expect heading(first) == "Rehearsal" and heading(second) == "Rehearsal"
-}
-
-test "a rehearsal in one tab doesn't spoil a try that's already open in another" {
-  set_time_limit(120s)
-  (trying, rehearsing) = (open_game(), open_game())
-  rehearse(rehearsing, [])
-  submit(trying, right_answer)
-  expect trying.is_visible("3 of 24 stars")
-}
-
-// What a browser has saved once it has rehearsed ten of New York's poses.
-fn full_save() -> Text {
-  tab = open_game("/?city=new_york", browser: "earlier")
-  for _ in 0..10 { rehearse(tab, ["Play for stars"]) }
-  tab.stored(:local, "rehearsed") else panic("they should have been saved")
-}
-
-test "a tab that slept through another's rehearsals isn't dealt their poses" {
-  set_time_limit(5m)
-  saved = full_save()
-  tab = open_game()
-  tab.set_frame_rate(1)
-  tab.store(:local, "rehearsed", saved, is_heard: false)
-  for _ in 0..20 {
-    for city in ["Paris", "New York"] { tab.click("{city}, 0 of 3 stars") }
-    words = her_pose(tab).split('.').list()[..7]
-    names = words.map(it => (it.cut(':').1 else "").trim().replace(" bent", "").replace(" ", "_"))
-    expect saved.contains(`["`) and not saved.contains(`["` + names.join(`","`) + `"]`)
-  }
 }
 
 // The count, and then any hint, as a screen reader is told them.
