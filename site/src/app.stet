@@ -12,6 +12,7 @@ import ./panels/outcome { Outcome, Suspense }
 import ./panels/share { Share }
 import ./panels/study { Study }
 import ./rules/progress { most_stars }
+import ./scoreboard
 import ./stage { Stage }
 import ./stillness { StillSwitch }
 
@@ -25,7 +26,7 @@ view Page() {
   >
     <header>
       <h1>"Pack the Contortionist"</h1>
-      <p class="total">"{game.progress.total()} of {most_stars} stars"</p>
+      <p class="total">"{scoreboard.progress.total()} of {most_stars} stars"</p>
       <SoundSwitch/>
       <StillSwitch/>
       <Share/>
@@ -34,7 +35,7 @@ view Page() {
     <Itinerary/>
     <main>
       <div class="theater">
-        if game.has_lost_stars {
+        if scoreboard.has_lost_stars {
           <p class="lost-stars" role="alert">
             "Your saved stars couldn't be read, so the tour starts again."
           </p>

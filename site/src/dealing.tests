@@ -1,6 +1,5 @@
 // What a link or a fresh deal opens with, once a lid has been closed or a pose rehearsed.
 import test_tabs { BrowserTab }
-import ./dice { Dice }
 import ./playing {
   Device, calm_device, copy_link, heading, hear_verdict, her_pose, known_pose, open_game, positions,
   rehearse, right_answer, submit, take_steps,
@@ -236,35 +235,35 @@ test "a tab that slept through another's rehearsals isn't dealt their poses"
     with Dice = LoadedDice { seed: 4 } {
   set_time_limit(120s)
   awake = open_game("/?city=new_york", browser: "awake")
-  var rehearsed = List<Text>()
+  var poses = List<Text>()
   for _ in 0..10 {
-    rehearsed.push(her_pose(awake))
+    poses.push(her_pose(awake))
     rehearse(awake, ["Play for stars"])
   }
 
   sleeper = open_game("/?city=new_york")
-  expect her_pose(sleeper) == rehearsed[0]
+  expect her_pose(sleeper) == poses[0]
   take_steps(sleeper, ["Paris"])
   sleeper.store(:local, "rehearsed", awake.stored(:local, "rehearsed"), is_heard: false)
   take_steps(sleeper, ["New York"])
-  expect not rehearsed.has(her_pose(sleeper)) and her_pose(sleeper) == her_pose(awake)
+  expect not poses.has(her_pose(sleeper)) and her_pose(sleeper) == her_pose(awake)
 }
 
 const two_stars = `{"stars_by_city":{"vienna":2}}`
 
 test "every save is read and written as it always has been" {
   bends = `["back","to_head","straight","straight","out","straight","straight"]`
-  rehearsed = `{"poses_by_city":{"paris":[` + bends + `]}}`
+  poses = `{"poses_by_city":{"paris":[` + bends + `]}}`
   tab = open_game("/?city=paris&pose=49", calm_device, saved: [
     ("tour", two_stars),
     ("still", "false"),
     ("sound", "false"),
-    ("rehearsed", rehearsed[..]),
+    ("rehearsed", poses[..]),
   ])
   expect heading(tab) == "Rehearsal" and tab.is_visible("2 of 24 stars")
   for switch in ["Sound", "Hold still"] { expect tab.attribute(switch, "aria-pressed") == "false" }
   take_steps(tab, ["Spine: Left", "Close the lid"])
-  expect tab.stored(:local, "rehearsed") == rehearsed
+  expect tab.stored(:local, "rehearsed") == poses
   expect tab.stored(:local, "last_closed") == `{"pose_by_city":{"paris":` + bends + `}}`
 }
 

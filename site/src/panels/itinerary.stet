@@ -2,11 +2,12 @@
 import icons { Icon }
 import ../game
 import ../rules/tour { City }
+import ../scoreboard
 
 pub view Itinerary() {
   <nav class="itinerary" aria-label="The tour">
     for city in City.all {
-      stars = game.progress.stars(city)
+      stars = scoreboard.progress.stars(city)
       <button
         class="plain"
         class.packed={stars > 0}

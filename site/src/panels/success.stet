@@ -1,10 +1,11 @@
 // What's beside the stage when she fits.
 import ../game
 import ../rules/progress { most_stars }
+import ../scoreboard
 import ./itinerary { StarRow }
 
 pub view Success() {
-  live next = game.progress.next_stop(game.round.puzzle.city)
+  live next = scoreboard.progress.next_stop(game.round.puzzle.city)
   live peeks = game.round.peeks
 
   <div class="award">
@@ -13,9 +14,9 @@ pub view Success() {
       if @peeks == 0 { "Without a single peek" } else { "With {@peeks.with_noun("peek", "peeks")}" }
     </p>
   </div>
-  if game.progress.first_unplayed() is none {
+  if scoreboard.progress.first_unplayed() is none {
     <p class="billing">
-      "The tour is complete, with {game.progress.total()} of {most_stars} stars. Take a bow!"
+      "The tour is complete, with {scoreboard.progress.total()} of {most_stars} stars. Take a bow!"
     </p>
   }
   <footer>
