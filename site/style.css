@@ -113,14 +113,14 @@ html:has(.coaching) { --footer-room: 12rem; }
 
 .count strong { color: #7df0dc; font: 700 2.8rem/1 var(--font-heading); }
 
-.turntable label { display: flex; align-items: center; gap: 0.6rem; margin: 0; font-size: 0.85rem; }
-.turntable input { flex: 1; width: 5rem; height: 1.6rem; margin: 0; }
+.angle-slider label { display: flex; align-items: center; gap: 0.6rem; margin: 0; font-size: 0.85rem; }
+.angle-slider input { flex: 1; width: 5rem; height: 1.6rem; margin: 0; }
 
 /* The line keeps its room while it's empty, so that nothing moves as the words come and go. */
 #hard-angle { min-height: 1lh; color: #ffb27a; font-size: 0.85rem; line-height: 1.3; }
 
 /* While she's studied there's no --footer-room, so the slider keeps clear of the footer itself. */
-.panel:not(:has(.joints)) .turntable { scroll-margin-bottom: 4.5rem; }
+.panel:not(:has(.joints)) .angle-slider { scroll-margin-bottom: 4.5rem; }
 
 .joints { display: grid; gap: 0.35rem; }
 .joint { display: grid; grid-template-columns: 3rem 1fr; align-items: center; gap: 0.3rem; }
@@ -260,7 +260,7 @@ dialog.help { width: 50rem; max-width: calc(100vw - 2rem); background: var(--pan
   .panel { overflow: visible; }
 
   /* Only words scroll while she's studied, so there's room for the slider to stay with the stage. */
-  .panel:not(:has(.joints)) .turntable { position: sticky; top: var(--stage-height); background: var(--panel); }
+  .panel:not(:has(.joints)) .angle-slider { position: sticky; top: var(--stage-height); background: var(--panel); }
 }
 
 /* With no room for the whole footer, only "Close the lid" stays in view. */

@@ -70,8 +70,8 @@ test "in every puzzle, all of her is in the picture at each angle that she can b
   for puzzle in every_puzzle() {
     round = Round(puzzle)
     var motion = Motion(round)
-    for glance in 0..5 {
-      motion.hold_at(round, glance)
+    for angle in 0..5 {
+      motion.hold_at(round, angle)
       her = Scene(round, motion).her
 
       // The camera is on her while she's studied, and on both figures in a rehearsal.

@@ -80,8 +80,8 @@ test "the notice stays in view through a miss and a rehearsal, and covers nothin
     expect shows_notice(tab, size) and tab.stored(:local, "tour") == cut_short
     stage = tab.bounding_box(css("canvas"))
     expect stage.y + stage.height <= F64(size.1) and stage.height >= 140.0
-    expect not tab.is_visible(css(".turntable"))
-      or not tab.bounding_box(css(".turntable")).overlaps(stage)
+    expect not tab.is_visible(css(".angle-slider"))
+      or not tab.bounding_box(css(".angle-slider")).overlaps(stage)
   }
 }
 

@@ -30,7 +30,7 @@ fn roll_in(city: City) -> Deal {
 }
 
 pub fn record_rehearsal(puzzle: Puzzle) {
-  @rehearsed.change(it => it.remember(puzzle.city, puzzle.target))
+  @rehearsed.change(it => it.record(puzzle.city, puzzle.target))
 }
 
 pub fn record_closed_lid(puzzle: Puzzle) {

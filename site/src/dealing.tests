@@ -164,7 +164,7 @@ fn rehearse_in_paris(tab: BrowserTab, seeds: [Int]) {
   }
 }
 
-test "a pose is remembered through nine others in its city, and opening its link renews it" {
+test "a pose counts as rehearsed through nine others in its city, and opening its link renews it" {
   set_time_limit(180s)
   tab = open_game()
   rehearse(tab, [])
@@ -182,7 +182,7 @@ test "a pose is remembered through nine others in its city, and opening its link
   expect heading(tab) == "Study her pose"
 }
 
-test "a pose is forgotten after ten others in its city" {
+test "a pose no longer counts as rehearsed after ten others in its city" {
   set_time_limit(180s)
   tab = open_game()
   rehearse(tab, [])

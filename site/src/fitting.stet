@@ -38,10 +38,10 @@ pub fn best_viewing_yaw(round: Round) -> F64 {
   best
 }
 
-// The long way round is never taken, and `rock` dies away as the figure arrives.
-fn turning(from: Facing, rock: F64, to: Facing, progress: F64) -> Facing {
+// The long way round is never taken, and `extra_yaw` dies away as the figure arrives.
+fn turning(from: Facing, extra_yaw: F64, to: Facing, progress: F64) -> Facing {
   Facing {
-    yaw: from.yaw + rock * (1.0 - progress) + turn_between(from.yaw, to.yaw) * progress,
+    yaw: from.yaw + extra_yaw * (1.0 - progress) + turn_between(from.yaw, to.yaw) * progress,
     tilt: from.tilt + (to.tilt - from.tilt) * progress,
   }
 }
@@ -50,7 +50,7 @@ pub fn stage(round: Round, motion: Motion) -> Scene {
   (puzzle, time) = (round.puzzle, motion.reveal_seconds)
   shared = Facing { yaw: motion.viewing_yaw + motion.turn, tilt: puzzle.facing.tilt }
   progress = ease(time, turn_starts, aligned)
-  hers = turning(puzzle.facing, motion.rock(), shared, progress)
+  hers = turning(puzzle.facing, motion.her_turn(), shared, progress)
   its = turning(puzzle.mannequin_facing, motion.turn, shared, progress)
 
   var staged = Scene.side_by_side(puzzle, motion, hers, its)

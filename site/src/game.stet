@@ -5,7 +5,7 @@ import ./fitting
 import ./link
 import ./motion { Motion }
 import ./rules/pose { Bend, Joint, Pose }
-import ./rules/sight { Glance }
+import ./rules/sight { Angle }
 import ./rules/tour { City }
 import ./scoreboard
 import ./stillness
@@ -13,7 +13,7 @@ import ./stillness
 var dealt = dealing.opening_deal()
 pub var round = @dealt.round
 pub var movement = Motion(@round)
-pub var glance = @round.puzzle.clearest_glance()  // Where she stands while she holds still.
+pub var angle = @round.puzzle.clearest_angle()  // Where she stands while she holds still.
 var history = undo.History<Pose>.new()
 
 pub live address = link.address_of(@round.puzzle.city, @dealt.seed)
@@ -27,7 +27,7 @@ task note_opening_rehearsal {
 }
 
 pub fn advance(shown: Pose, seconds: F64) {
-  @movement.hold_at(@round, if stillness.is_on { @glance } else { none })
+  @movement.hold_at(@round, if stillness.is_on { @angle } else { none })
   @movement.advance(@round, shown, seconds)
   if @has_verdict { scoreboard.unfreeze() }
 }
@@ -36,7 +36,7 @@ pub fn turn(degrees: F64) { @movement.turn_by(@round, degrees) }
 
 pub fn stop_turning() { @movement.stop_turning() }
 
-pub fn turn_her_to(chosen: Glance) { @glance = chosen }
+pub fn turn_her_to(chosen: Angle) { @angle = chosen }
 
 pub fn start_building() { @round.start_building() }
 
@@ -97,7 +97,7 @@ fn play_in(city: City) {
   @dealt = dealing.next_deal(city)
   @round = @dealt.round
   @movement = Motion(@round)
-  @glance = @round.puzzle.clearest_glance()
+  @angle = @round.puzzle.clearest_angle()
   @history.clear()
   scoreboard.unfreeze()
   link.forget()

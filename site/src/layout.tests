@@ -188,7 +188,7 @@ test "on a phone, the slider is in the window beside the stage, and nothing cove
   tab = open_game("/?city=paris&pose=41", Device { size, frame_rate: 1 })
   for step in ["Hold still", "Rehearse this pose"] {
     tab.click(step)
-    box = tab.bounding_box(css(".turntable input"))
+    box = tab.bounding_box(css(".angle-slider input"))
     expect is_in_window(box, size)
     expect not tab.bounding_boxes(css("canvas, footer")).any(other => other.overlaps(box))
   }
@@ -198,7 +198,7 @@ test "on a phone, the slider is in the window beside the stage, and nothing cove
 fn first_hidden(tab: BrowserTab, size: WindowSize) -> Text? {
   // In a very short window, only the lid's part of a rehearsal's footer stays in view.
   footer = if size.1 <= 352 and tab.count(css(".lid")) > 0 { ".lid" } else { "footer" }
-  parts = ["canvas", ".turntable label", ".turntable [role=status]", footer]
+  parts = ["canvas", ".angle-slider label", ".angle-slider [role=status]", footer]
   for index, part in parts {
     earlier = parts[..index].flat_map(other => tab.bounding_boxes(css(other)))
     for box in tab.bounding_boxes(css(part)) {

@@ -4,7 +4,7 @@ import ./fitting
 import ./rules/pose { Pose }
 import ./rules/posture { Posture }
 import ./rules/round { Round }
-import ./rules/sight { Glance, glances, widest_rock }
+import ./rules/sight { Angle, angle_degrees, widest_rock }
 import ./tags { Tie, ties_for }
 
 const seconds_per_rock = 5.0
@@ -19,7 +19,7 @@ const widest_turn = 30.0
 
 pub type Motion {
   seconds: F64 = 0.0,
-  pub readonly held_at: Glance? = none,  // She rocks unless she's held.
+  pub readonly held_at: Angle? = none,  // She rocks unless she's held.
   pub readonly posture: Posture,
   pub readonly curtain: F64,  // It's up at 0, and down at 1.
   pub readonly reveal_seconds: F64 = 0.0,
@@ -49,19 +49,19 @@ pub fn Motion.advance(edit self, round: Round, shown: Pose, seconds: F64) {
 }
 
 // How far she's turned from the middle of her turn.
-pub fn Motion.rock(self) -> F64 {
+pub fn Motion.her_turn(self) -> F64 {
   // README.md's angles are written out here, as they are for the check on each deal.
-  claim if @held_at is some(glance) { identical(result, [-20.0, -10.0, 0.0, 10.0, 20.0][glance]) }
+  claim if @held_at is some(angle) { identical(result, [-20.0, -10.0, 0.0, 10.0, 20.0][angle]) }
 
-  if @held_at is some(glance) { return glances[glance] }
+  if @held_at is some(angle) { return angle_degrees[angle] }
   widest_rock * (tau * @seconds / seconds_per_rock).sin()
 }
 
 // With none, she goes back to rocking. A reveal that has begun plays on undisturbed.
-pub fn Motion.hold_at(edit self, round: Round, glance: Glance?) {
-  claim @held_at == if round.phase == :revealed { old @held_at } else { glance }
+pub fn Motion.hold_at(edit self, round: Round, angle: Angle?) {
+  claim @held_at == if round.phase == :revealed { old @held_at } else { angle }
 
-  if round.phase != :revealed { @held_at = glance }
+  if round.phase != :revealed { @held_at = angle }
 }
 
 pub fn Motion.turn_by(edit self, round: Round, degrees: F64) {

@@ -9,7 +9,7 @@ import ./rules/geometry { Facing, Point, Vector }
 import ./rules/pose { Joint, Pose }
 import ./rules/puzzle { Puzzle }
 import ./rules/round { Round }
-import ./rules/sight { glances }
+import ./rules/sight { angle_degrees }
 import ./rules/skeleton { Bone, Skeleton }
 import ./rules/verdict { Mistake }
 import ./tags { Tag }
@@ -56,8 +56,8 @@ pub data Scene {
 
 pub fn Scene.new(round: Round, motion: Motion) -> Scene {
   // While she's held, time has no say in where she, her trunk or her tags are.
-  claim if round.phase != :revealed and motion.held_at is some(glance) {
-    held = round.puzzle.facing.turned(glances[glance])
+  claim if round.phase != :revealed and motion.held_at is some(angle) {
+    held = round.puzzle.facing.turned(angle_degrees[angle])
     identical(result.her, in_trunk(round.puzzle, held))
       and identical(result.trunk.yaw, held.yaw)
       and identical(result.trunk.spot, her_spot)
@@ -67,7 +67,7 @@ pub fn Scene.new(round: Round, motion: Motion) -> Scene {
   if round.phase == :revealed { return fitting.stage(round, motion) }
 
   puzzle = round.puzzle
-  hers = puzzle.facing.turned(motion.rock())
+  hers = puzzle.facing.turned(motion.her_turn())
   its = puzzle.mannequin_facing.turned(motion.turn)
   var staged = Scene.side_by_side(puzzle, motion, hers, its)
   if round.is_rehearsal { staged.focus = 0.0 }

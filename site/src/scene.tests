@@ -1,6 +1,6 @@
 import extra/space
 import ./rules/samples { tapped }
-import ./rules/sight { Glance, glances }
+import ./rules/sight { Angle, angle_degrees }
 import ./rules/tour { City }
 
 // Her hips don't bend with any joint, so they show which way a figure faces.
@@ -25,8 +25,8 @@ test "her turn is small, and passes every angle at which her joints were checked
   for city in City.all {
     round = Round(Puzzle.deal(city, 2))
     fronts = frames(round, Motion(round)).map(it => front(it.her))
-    for rock in glances {
-      checked = round.puzzle.facing.turned(rock).rotation().rotate(vec3(0.0, 0.0, 1.0))
+    for degrees in angle_degrees {
+      checked = round.puzzle.facing.turned(degrees).rotation().rotate(vec3(0.0, 0.0, 1.0))
       expect fronts.any(it => degrees_between(it, checked) < 0.5)
       expect fronts.all(it => degrees_between(it, checked) < 45.0)
     }
@@ -47,16 +47,16 @@ test "the mannequin never faces her way, however hard it's turned" {
   }
 }
 
-test "held at any glance, she faces that way, and nothing on the stage moves" {
+test "held at any angle, she faces that way, and nothing on the stage moves" {
   is_rehearsal = each(false, true)
-  glance: Glance = each(0, 1, 2, 3, 4)
+  angle: Angle = each(0, 1, 2, 3, 4)
   for city in City.all {
     var round = Round(Puzzle.deal(city, 2))
     if is_rehearsal { _ = round.rehearse() }
     var motion = Motion(round)
-    motion.hold_at(round, glance)
+    motion.hold_at(round, angle)
     first = Scene(round, motion)
-    expect first.trunk.yaw == round.puzzle.facing.yaw + 10.0 * F64(glance - 2)
+    expect first.trunk.yaw == round.puzzle.facing.yaw + 10.0 * F64(angle - 2)
     expect frames(round, motion).all(it => it == first)
   }
 }

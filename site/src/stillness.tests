@@ -1,4 +1,4 @@
-// The "Hold still" switch. The slider that comes with it has panels/turntable.tests.
+// The "Hold still" switch. The slider that comes with it has panels/slider.tests.
 import test_tabs { BrowserTab, TestColor, css, wait }
 import ./motion { Motion }
 import ./playing {

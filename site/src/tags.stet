@@ -31,7 +31,7 @@ pub data Tag { side: Side, center: Point, knot: Point, is_knot_hidden: Bool }
 // Something for a tag to keep off. Each centimeter of overlap is as bad as `weight` of string.
 data Obstacle { center: Point, radius: F64, weight: F64 }
 
-// The way that an obstacle goes between two moments of her turn, as seen from a tag's knot.
+// The way that an obstacle goes between two samples of her turn, as seen from a tag's knot.
 data Sweep { obstacle: Obstacle, from: Point, to: Point }
 
 fn Sweep.cost_at(self, offset: Point) -> F64 {
@@ -52,16 +52,17 @@ pub fn Tie.tag_on(self, her: Figure) -> Tag {
 
 // Each tag gets one offset for the whole of her turn, so that it never jumps about.
 pub fn ties_for(puzzle: Puzzle) -> List<Tie> {
-  moments = [-1.0, -0.5, 0.0, 0.5, 1.0].map(
+  // These reach to both ends of her turn, which is farther than her five angles go.
+  samples = [-1.0, -0.5, 0.0, 0.5, 1.0].map(
     share => in_trunk(puzzle, puzzle.facing.turned(widest_rock * share))
   )
 
   var ties = List<Tie>()
   for (part, side) in tagged {
-    knots = moments.map(her => knot_on(her, her.body.bone(part, side)))
-    obstacles = moments.map(her => obstacles_around(her, side, ties))
+    knots = samples.map(her => knot_on(her, her.body.bone(part, side)))
+    obstacles = samples.map(her => obstacles_around(her, side, ties))
     var sweeps = List<Sweep>()
-    for now in 1..moments.size {
+    for now in 1..samples.size {
       for index, obstacle in obstacles[now] {
         from = obstacles[now - 1][index].center - knots[now - 1]
         sweeps.push(Sweep { obstacle, from, to: obstacle.center - knots[now] })

@@ -37,8 +37,8 @@ test "in every puzzle, her tags stay in the picture, clear of each joint and of 
       motion.advance(round, round.answer, 2.5 / 12.0)
     }
 
-    for glance in 0..5 {
-      motion.hold_at(round, glance)
+    for angle in 0..5 {
+      motion.hold_at(round, angle)
       expect_tags_clear(Scene(round, motion))
     }
   }

@@ -11,11 +11,10 @@ pub const gold = "#f2c464"
 pub const cream = "#fff3da"
 pub const ink = "#1c1026"
 
-// A canvas's y axis points down.
-pub fn flatten(point: Vector) -> Point {
-  seen = as_seen(point)
-  vec2(seen.x, -seen.y)
-}
+// The stage's y axis points up, and a canvas's points down.
+pub fn on_canvas(point: Point) -> Point { vec2(point.x, -point.y) }
+
+pub fn flatten(point: Vector) -> Point { on_canvas(as_seen(point).xy()) }
 
 pub fn trace_circle(pen: Pen, center: Point, radius: F64) {
   pen.begin_path()

@@ -64,8 +64,8 @@ test "in every puzzle, the painter leaves each bent joint and its limb uncovered
   set_time_limit(5m)
   for puzzle in every_puzzle() {
     bent = Joint.all.filter(joint => puzzle.target.is_bent(joint))
-    sightings = [-20.0, -10.0, 0.0, 10.0, 20.0].flat_map(rock => {
-      body = Skeleton.posed(puzzle.target, puzzle.facing.turned(rock))
+    sightings = [-20.0, -10.0, 0.0, 10.0, 20.0].flat_map(degrees => {
+      body = Skeleton.posed(puzzle.target, puzzle.facing.turned(degrees))
       layers = layers_in_order(body, :contortionist)
       bent.filter(joint => is_painted_clear(body, layers, joint))
     })

@@ -4,14 +4,14 @@ import vectors { vec2 }
 import ../grip { stop_radius }
 import ../rules/pose { Joint }
 import ../scene { Figure, Handles }
-import ./brush { Pen, cream, dot, fill, flatten, ink, stroke, trace_circle, write }
+import ./brush { Pen, cream, dot, fill, flatten, ink, on_canvas, stroke, trace_circle, write }
 
 const highlight = "#7df0dc"
 
 pub fn paint(pen: Pen, mannequin: Figure, handles: Handles) {
   base = flatten(mannequin.at)
   for stop in handles.stops {
-    trace_circle(pen, base + vec2(stop.x, -stop.y), stop_radius)
+    trace_circle(pen, base + on_canvas(stop), stop_radius)
     fill(pen, "rgb(125 240 220 / 0.25)")
     stroke(pen, highlight, 0.8)
   }

@@ -5,7 +5,7 @@ import vectors { vec3 }
 import ../rules/geometry { Vector }
 import ../rules/sight { as_seen }
 import ../rules/skeleton { Bone }
-import ./brush { Pen, dot, fill, flatten, gold, ink }
+import ./brush { Pen, dot, fill, flatten, gold, ink, on_canvas }
 import ./figure { Costume }
 
 // `toward` leads from the middle of the head to the mark.
@@ -68,7 +68,8 @@ fn paint_mark(pen: Pen, head: Bone, mark: Mark) {
 fn paint_hair(pen: Pen, head: Bone, color: Str) {
   (center, radius) = (flatten(head.end()), head.part.end_radius)
   crown = as_seen(head.turn.rotate(vec3(0.0, 0.85, -0.53)))
-  heading = (-crown.y).atan2(crown.x)
+  toward = on_canvas(crown.xy())
+  heading = toward.y.atan2(toward.x)
   pen.begin_path()
   pen.arc(center.x, center.y, radius, heading - pi / 2.0, heading + pi / 2.0)
   pen.ellipse(

@@ -6,7 +6,7 @@ import ../rules/pose { Joint }
 import ../rules/verdict { MistakeKind }
 import ../scene { Correction, Figure }
 import ../tags { Tag, tag_radius }
-import ./brush { Pen, cream, dot, flatten, ink, stroke, trace_circle, trace_line, write }
+import ./brush { Pen, cream, dot, flatten, ink, on_canvas, stroke, trace_circle, trace_line, write }
 
 // The list beside the stage uses these colors too.
 pub table color_of(kind: MistakeKind) -> Literal {
@@ -86,5 +86,3 @@ pub fn paint_tags(pen: Pen, tags: [Tag]) {
     write(pen, if tag.side == :left { "L" } else { "R" }, center + vec2(0.0, 0.6), 9.5, cream)
   }
 }
-
-fn on_canvas(point: Point) -> Point { vec2(point.x, -point.y) }

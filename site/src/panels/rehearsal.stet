@@ -3,7 +3,7 @@ import ../game
 import ../paint/marks { color_of }
 import ../rules/coaching { differing_joints, hint_for }
 import ./outcome { in_words }
-import ./turntable { Turntable }
+import ./slider { Slider }
 
 pub view RehearseButton() {
   <button class="second" on.click={game.rehearse()}>"Rehearse this pose"</button>
@@ -15,7 +15,7 @@ pub view RehearsalHeading() {
     <h2 tabindex="-1" autofocus>"Rehearsal"</h2>
     <button class="second" on.click={game.play_again()}>"Play for stars"</button>
   </div>
-  <Turntable/>
+  <Slider/>
   <p class="muted">"This is a rehearsal, for no stars."</p>
   if game.opened_as_rehearsal {
     <p class="muted">"The link opened this way because you've rehearsed its pose lately."</p>

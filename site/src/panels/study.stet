@@ -2,7 +2,7 @@
 import ../game
 import ../rules/tour { billing }
 import ./rehearsal { RehearseButton }
-import ./turntable { Turntable }
+import ./slider { Slider }
 
 pub view Study() {
   live city = game.round.puzzle.city
@@ -11,7 +11,7 @@ pub view Study() {
   <h2>
     if @is_peek { "One more look" } else { "Study her pose" }
   </h2>
-  <Turntable/>
+  <Slider/>
   <p class="billing">{billing(@city)}</p>
   <p class="count"><strong>{@city.bends}</strong>" of her 7 joints are bent"</p>
   <p>

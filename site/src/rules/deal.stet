@@ -19,8 +19,8 @@ pub fn Deal.linked(city: City, seed: Int, rehearsed: Rehearsed) -> Deal {
   Deal { seed, round }
 }
 
-// A remembered pose is passed over by going on to the next seed. The pose that a seed gives never
-// changes, so a link shows everyone the same.
+// A rehearsed pose, or the last closed one, is passed over by going on to the next seed. The pose
+// that a seed gives never changes, so a link shows everyone the same.
 pub fn Deal.fresh(city: City, first_seed: Int, rehearsed: Rehearsed, closed: LastClosed) -> Deal {
   claim not closed.has(city, result.round.puzzle.target)
   claim not rehearsed.has(city, result.round.puzzle.target) and not result.round.is_rehearsal

@@ -23,24 +23,24 @@ test "an old link keeps its pose and facings, whether or not it opens as a rehea
     for is_rehearsal in [false, true] {
       round = Deal.linked(city, seed, rehearsed).round
       expect in_words(round.puzzle) == shown and round.is_rehearsal == is_rehearsal
-      rehearsed.remember(city, round.puzzle.target)
+      rehearsed.record(city, round.puzzle.target)
     }
   }
 }
 
-test "a pose is remembered whichever way she faced, and only in its own city" {
+test "a pose counts as rehearsed whichever way she faced, and only in its own city" {
   (first, flipped) = (Puzzle.deal(:paris, 4), Puzzle.deal(:paris, 49))
   expect first.target == flipped.target and first.facing != flipped.facing
 
   var rehearsed = Rehearsed()
-  rehearsed.remember(:vienna, first.target)
+  rehearsed.record(:vienna, first.target)
   expect not Deal.linked(:paris, 49, rehearsed).round.is_rehearsal
-  rehearsed.remember(:paris, first.target)
+  rehearsed.record(:paris, first.target)
   expect Deal.linked(:paris, 49, rehearsed).round.is_rehearsal
   expect Deal.fresh(:paris, 49, rehearsed, LastClosed()).seed == 50
 }
 
-test "a fresh deal gets past ten remembered poses that come up one after another" {
+test "a fresh deal gets past ten rehearsed poses that come up one after another" {
   set_time_limit(120s)
   city = each(City.all)
   var rehearsed = Rehearsed(), dealt = List<Pose>()
@@ -48,7 +48,7 @@ test "a fresh deal gets past ten remembered poses that come up one after another
     round = Deal.fresh(city, 999_995, rehearsed, LastClosed()).round
     expect round.phase == :studying and not dealt.has(round.puzzle.target)
     dealt.push(round.puzzle.target)
-    rehearsed.remember(city, round.puzzle.target)
+    rehearsed.record(city, round.puzzle.target)
   }
 }
 
@@ -56,7 +56,7 @@ test "the last closed pose is passed over as well as ten rehearsed ones" {
   set_time_limit(120s)
   var rehearsed = Rehearsed(), closed = LastClosed()
   for _ in 0..10 {
-    rehearsed.remember(:new_york, Deal.fresh(:new_york, 0, rehearsed, closed).round.puzzle.target)
+    rehearsed.record(:new_york, Deal.fresh(:new_york, 0, rehearsed, closed).round.puzzle.target)
   }
 
   shown = Deal.fresh(:new_york, 0, rehearsed, closed).round.puzzle.target

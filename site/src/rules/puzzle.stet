@@ -3,7 +3,7 @@ import random
 import ./geometry { Facing }
 import ./packing { Trunk, can_travel, is_tangled, trunk_for }
 import ./pose { Joint, Pose, every_pose }
-import ./sight { Glance, glances, is_clear, shows_while_rocking }
+import ./sight { Angle, angle_degrees, is_clear, shows_while_rocking }
 import ./tour { City }
 
 pub type Puzzle {
@@ -62,18 +62,17 @@ pub fn Puzzle.deal(city: City, seed: Int) -> Puzzle {
 
 pub fn Puzzle.trunk(self) -> Trunk { trunk_for(@target, @facing.tilt) }
 
-// The glance that shows the most bent joints. Of equals, it's the nearest to the middle of her
-// turn.
-pub fn Puzzle.clearest_glance(self) -> Glance {
-  claim every glance in 0..5 { @bends_shown_at(glance) <= @bends_shown_at(result) }
+// The angle that shows the most bent joints. Of equals, it's the nearest to the middle of her turn.
+pub fn Puzzle.clearest_angle(self) -> Angle {
+  claim every angle in 0..5 { @bends_shown_at(angle) <= @bends_shown_at(result) }
 
-  // She never starts with a bend hidden if another glance would have shown them all.
-  claim every glance in 0..5 { @hides_a_bend_at(glance) or not @hides_a_bend_at(result) }
+  // She never starts with a bend hidden if another angle would have shown them all.
+  claim every angle in 0..5 { @hides_a_bend_at(angle) or not @hides_a_bend_at(result) }
 
-  from_middle_outward: List<Glance> = [1, 3, 0, 4]
-  var best: Glance = 2
-  for glance in from_middle_outward {
-    if @bends_shown_at(glance) > @bends_shown_at(best) { best = glance }
+  from_middle_outward: List<Angle> = [1, 3, 0, 4]
+  var best: Angle = 2
+  for angle in from_middle_outward {
+    if @bends_shown_at(angle) > @bends_shown_at(best) { best = angle }
   }
 
   best
@@ -81,24 +80,24 @@ pub fn Puzzle.clearest_glance(self) -> Glance {
 
 // Holding her still never puts a bent joint out of reach: the player can turn her to where it
 // shows.
-pub proof fn shows_at_some_glance(puzzle: Puzzle, joint: Joint) {
+pub proof fn shows_at_some_angle(puzzle: Puzzle, joint: Joint) {
   require puzzle.target.is_bent(joint)
-  claim any glance: Glance {
-    is_clear(puzzle.target, puzzle.facing.turned(glances[glance]), joint)
+  claim any angle: Angle {
+    is_clear(puzzle.target, puzzle.facing.turned(angle_degrees[angle]), joint)
   }
 }
 
-pub fn Puzzle.hides_a_bend_at(self, glance: Glance) -> Bool {
+pub fn Puzzle.hides_a_bend_at(self, angle: Angle) -> Bool {
   // README.md's angles are written out here, as they are for where she's drawn.
-  spec held = @facing.turned([-20.0, -10.0, 0.0, 10.0, 20.0][glance])
+  spec held = @facing.turned([-20.0, -10.0, 0.0, 10.0, 20.0][angle])
   claim result == any joint: Joint {
     @target.is_bent(joint) and not is_clear(@target, held, joint)
   }
 
-  @bends_shown_at(glance) < @target.bend_count()
+  @bends_shown_at(angle) < @target.bend_count()
 }
 
-fn Puzzle.bends_shown_at(self, glance: Glance) -> Int {
-  facing = @facing.turned(glances[glance])
+fn Puzzle.bends_shown_at(self, angle: Angle) -> Int {
+  facing = @facing.turned(angle_degrees[angle])
   Joint.all.count(joint => @target.is_bent(joint) and is_clear(@target, facing, joint))
 }

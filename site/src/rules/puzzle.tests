@@ -86,27 +86,28 @@ test "in every puzzle, each bent joint is in sight and unlike its other position
   set_time_limit(5m)
   for puzzle in every_puzzle() {
     pose = puzzle.target
-    facings = [-20.0, -10.0, 0.0, 10.0, 20.0].map(rock => puzzle.facing.turned(rock))
+    facings = [-20.0, -10.0, 0.0, 10.0, 20.0].map(degrees => puzzle.facing.turned(degrees))
     for joint in Joint.all.filter(it => pose.is_bent(it)) {
       expect facings.count(it => is_in_sight(pose, it, joint) and is_distinct(pose, it, joint)) >= 2
     }
   }
 }
 
-test "the clearest glance shows the most bends, and is the nearest to the middle of those" {
-  // Every glance shows all of this pose.
-  expect Puzzle.deal(:paris, 41).clearest_glance() == 2
+test "the clearest angle shows the most bends, and is the nearest to the middle of those" {
+  // Every angle shows all of this pose.
+  expect Puzzle.deal(:paris, 41).clearest_angle() == 2
 
   for city in City.all {
     for seed in 0..12 {
       puzzle = Puzzle.deal(city, seed)
       bent = Joint.all.filter(joint => puzzle.target.is_bent(joint))
-      ranks = glances.map(rock => {
-        hidden = bent.count(joint => not is_clear(puzzle.target, puzzle.facing.turned(rock), joint))
-        (hidden, rock.abs())
+      ranks = angle_degrees.map(degrees => {
+        hidden =
+          bent.count(joint => not is_clear(puzzle.target, puzzle.facing.turned(degrees), joint))
+        (hidden, degrees.abs())
       })
 
-      expect ranks.all(rank => ranks[puzzle.clearest_glance()] <= rank)
+      expect ranks.all(rank => ranks[puzzle.clearest_angle()] <= rank)
     }
   }
 }

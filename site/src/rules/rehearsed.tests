@@ -11,7 +11,7 @@ test "a city's list is the last ten different poses in the log of its rehearsals
   })
 
   var rehearsed = Rehearsed()
-  for (city, pose) in log { rehearsed.remember(city, pose) }
+  for (city, pose) in log { rehearsed.record(city, pose) }
   for city in City.all {
     var latest = List<Pose>()
     for (place, pose) in reverse log {

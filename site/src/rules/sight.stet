@@ -10,14 +10,14 @@ const downward = (13.0).to_radians()
 // She turns this far to each side as she demonstrates.
 pub const widest_rock = 22.0
 
-// The moments of that turn at which her joints are checked.
-pub const glances = [-20.0, -10.0, 0.0, 10.0, 20.0]
+// Her joints are checked at five angles of that turn, and the slider offers the same five.
+pub type Angle = Int where 0 <= it <= 4
 
-// One of those, by its place in the list.
-pub type Glance = Int where 0 <= it <= 4
+// How far each angle is from the middle of her turn.
+pub const angle_degrees = [-20.0, -10.0, 0.0, 10.0, 20.0]
 
 // A joint that shows at just one of those would be gone too soon to read.
-const fewest_clear_glances = 2
+const fewest_clear_angles = 2
 
 // Every part is drawn with an outline, so it also hides what's this near to its edge.
 const clearance = 1.0
@@ -107,7 +107,8 @@ pub fn is_clear(pose: Pose, facing: Facing, joint: Joint) -> Bool {
 pub fn shows_while_rocking(pose: Pose, facing: Facing, joint: Joint) -> Bool {
   // README.md's numbers are written out here, so that changing a constant can't loosen the rule.
   spec promised = [-20.0, -10.0, 0.0, 10.0, 20.0]
-  claim result == (promised.count(rock => is_clear(pose, facing.turned(rock), joint)) >= 2)
+  claim result == (promised.count(degrees => is_clear(pose, facing.turned(degrees), joint)) >= 2)
 
-  glances.count(rock => is_clear(pose, facing.turned(rock), joint)) >= fewest_clear_glances
+  angle_degrees.count(degrees => is_clear(pose, facing.turned(degrees), joint))
+    >= fewest_clear_angles
 }

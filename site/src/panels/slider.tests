@@ -58,7 +58,7 @@ test "in a rehearsal the slider turns her, and leaves the bends, Undo, the hint 
   rehearse(tab, ["Spine: Back", "Hint"])
   wait(1s)
   before = picture(tab)
-  tab.point_at(css(".turntable input"), 3.0, 12.0)
+  tab.point_at(css(".angle-slider input"), 3.0, 12.0)
   tab.pointer_down()
   tab.pointer_up()
   expect is_still(tab) and picture(tab) != before and tab.value(slider) == "0"
@@ -77,7 +77,7 @@ test "each deal starts at its own clearest angle" {
   var angles = Set<Text>()
   for _ in 0..6 {
     seed = (copy_link(tab).cut_last('=').1 else "").to_int() else panic("it should hold a seed")
-    expect tab.value(slider) == "{Puzzle.deal(:new_york, seed).clearest_glance()}"
+    expect tab.value(slider) == "{Puzzle.deal(:new_york, seed).clearest_angle()}"
     angles.add(tab.value(slider))
     tab.type(slider, "0")
     rehearse(tab, [])
@@ -96,12 +96,12 @@ test "New York's fifth pose starts at an angle that hides her spine, and the pag
 
 // The angles, from 1 to 5, at which the words show. Neither they nor anything else move the slider.
 fn angles_with_words(tab: BrowserTab) -> List<Int> {
-  place = tab.bounding_box(css(".turntable input"))
+  place = tab.bounding_box(css(".angle-slider input"))
   var angles = List<Int>()
   for angle in 1..=5 {
     tab.press_in(slider, if angle == 1 { "home" } else { "right" })
-    expect tab.bounding_box(css(".turntable input")) == place
-    said = tab.texts(css(".turntable [role=status]")).join("")
+    expect tab.bounding_box(css(".angle-slider input")) == place
+    said = tab.texts(css(".angle-slider [role=status]")).join("")
     expect said == "" or said == hard_to_see
     if said != "" { angles.push(angle) }
   }

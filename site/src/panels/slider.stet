@@ -1,9 +1,9 @@
 // Many poses hide a joint from every single angle, so while she holds still the player turns her.
 import ../game
-import ../rules/sight { glances }
+import ../rules/sight { angle_degrees }
 import ../stillness
 
-pub view Turntable() {
+pub view Slider() {
   // This view appears as studying, a peek or a rehearsal begins. A new deal can also find it there.
   task come_into_view {
     restart on game.address
@@ -12,20 +12,20 @@ pub view Turntable() {
 
     // A reload scrolls back to where the page was, and this has to come after that.
     await next_draw()
-    Window.scroll_into_view("turntable")
+    Window.scroll_into_view("angle-slider")
   }
 
   if stillness.is_on {
-    <div id="turntable" class="turntable">
+    <div id="angle-slider" class="angle-slider">
       <label>
         "Turn her to see every joint"
         <input
           type="range"
           min="0"
-          max={glances.size - 1}
-          aria-valuetext="Angle {game.glance + 1} of {glances.size}"
+          max={angle_degrees.size - 1}
+          aria-valuetext="Angle {game.angle + 1} of {angle_degrees.size}"
           aria-describedby="hard-angle"
-          value={game.glance}
+          value={game.angle}
           on.input={game.turn_her_to(value)}
         />
       </label>
@@ -38,7 +38,7 @@ pub view Turntable() {
 // drawn anew soon after it appears, and at each angle.
 view HardAngle() {
   var has_settled = false
-  live is_hard = game.round.puzzle.hides_a_bend_at(game.glance)
+  live is_hard = game.round.puzzle.hides_a_bend_at(game.angle)
 
   task settle {
     await sleep(500ms)
@@ -47,7 +47,7 @@ view HardAngle() {
 
   <div id="hard-angle" role="status">
     if @is_hard {
-      <p key={(@has_settled, game.glance)}>"A bent joint is hard to see from this angle."</p>
+      <p key={(@has_settled, game.angle)}>"A bent joint is hard to see from this angle."</p>
     }
   </div>
 }
