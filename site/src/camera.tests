@@ -71,7 +71,8 @@ test "in every puzzle, all of her is in the picture at each angle that she can b
     round = Round(puzzle)
     var motion = Motion(round)
     for angle in 0..5 {
-      motion.hold_at(round, angle)
+      motion.set_held(round, true)
+      motion.set_angle(round, angle)
       her = Scene(round, motion).her
 
       // The camera is on her while she's studied, and on both figures in a rehearsal.

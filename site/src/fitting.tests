@@ -51,13 +51,15 @@ test "a reveal starts from where she's held, whatever the switch then does, and 
   var round = Round(Puzzle.deal(:paris, 4))
   expect round.rehearse()
   var motion = Motion(round)
-  motion.hold_at(round, 4)
+  motion.set_held(round, true)
+  motion.set_angle(round, 4)
   motion.advance(round, round.answer, 3.0)
   held = Scene(round, motion).her
 
   round.close_lid()
   motion.begin_reveal(round)
-  motion.hold_at(round, none)
+  motion.set_held(round, false)
+  motion.set_angle(round, 0)
   motion.advance(round, round.answer, turn_starts)
   expect Scene(round, motion).her == held
   motion.advance(round, round.answer, 2.5)

@@ -1,25 +1,23 @@
-// The state of the game, and the moves that change it.
-import extra/undo
+// The round that's being played, and the moves that change it.
 import ./dealing
 import ./fitting
 import ./link
-import ./motion { Motion }
+import ./play { Play }
 import ./rules/pose { Bend, Joint, Pose }
 import ./rules/sight { Angle }
 import ./rules/tour { City }
 import ./scoreboard
 import ./stillness
 
-var dealt = dealing.opening_deal()
-pub var round = @dealt.round
-pub var movement = Motion(@round)
-pub var angle = @round.puzzle.clearest_angle()  // Where she stands while she holds still.
-var history = undo.History<Pose>.new()
+var current = Play(dealing.opening_deal())
 
-pub live address = link.address_of(@round.puzzle.city, @dealt.seed)
-pub live opened_as_rehearsal = @dealt.round.is_rehearsal
-pub live can_undo = @history.can_undo()
-pub live has_verdict = @movement.has_verdict()
+pub live round = @current.round
+pub live movement = @current.motion
+pub live angle = @current.motion.angle
+pub live has_verdict = @current.motion.has_verdict()
+pub live can_undo = @current.history.can_undo()
+pub live opened_as_rehearsal = @current.opened_as_rehearsal
+pub live address = link.address_of(@round.puzzle.city, @current.seed)
 
 // A rehearsal that a link opens counts as any other does.
 task note_opening_rehearsal {
@@ -27,25 +25,27 @@ task note_opening_rehearsal {
 }
 
 pub fn advance(shown: Pose, seconds: F64) {
-  @movement.hold_at(@round, if stillness.is_on { @angle } else { none })
-  @movement.advance(@round, shown, seconds)
+  // A scene follows from the round and its motion alone, so the motion has to know of the switch.
+  // It's told for each frame, since another tab can turn the switch too.
+  @current.motion.set_held(@round, stillness.is_on)
+  @current.motion.advance(@round, shown, seconds)
   if @has_verdict { scoreboard.unfreeze() }
 }
 
-pub fn turn(degrees: F64) { @movement.turn_by(@round, degrees) }
+pub fn turn(degrees: F64) { @current.motion.turn_by(@round, degrees) }
 
-pub fn stop_turning() { @movement.stop_turning() }
+pub fn stop_turning() { @current.motion.stop_turning() }
 
-pub fn turn_her_to(chosen: Angle) { @angle = chosen }
+pub fn turn_her_to(chosen: Angle) { @current.motion.set_angle(@round, chosen) }
 
-pub fn start_building() { @round.start_building() }
+pub fn start_building() { @current.round.start_building() }
 
-pub fn peek() { @round.peek() }
+pub fn peek() { @current.round.peek() }
 
 pub fn rehearse() {
-  if not @round.rehearse() { return }
-  @movement.begin_rehearsal(@round)
-  @history.clear()
+  if not @current.round.rehearse() { return }
+  @current.motion.begin_rehearsal(@round)
+  @current.history.clear()
   scoreboard.unfreeze()
   note_rehearsal()
 }
@@ -65,23 +65,25 @@ pub fn swap_sides() {
   if @round.is_rehearsing() { change_answer(@round.answer.reflected()) }
 }
 
-pub fn press_hint() { @round.press_hint() }
+pub fn press_hint() { @current.round.press_hint() }
 
 fn change_answer(answer: Pose) {
   if @round.phase != :building or answer == @round.answer { return }
-  @history.record(@round.answer)
-  @round.set_answer(answer)
+  @current.history.record(@round.answer)
+  @current.round.set_answer(answer)
 }
 
 pub fn take_back() {
   var answer = copy @round.answer
-  if @round.phase == :building and @history.undo(edit answer) { @round.set_answer(answer) }
+  if @round.phase == :building and @current.history.undo(edit answer) {
+    @current.round.set_answer(answer)
+  }
 }
 
 pub fn close_lid() {
   if @round.phase != :building { return }
-  @round.close_lid()
-  @movement.begin_reveal(@round)
+  @current.round.close_lid()
+  @current.motion.begin_reveal(@round)
   link.forget()
   dealing.record_closed_lid(@round.puzzle)
   scoreboard.freeze()
@@ -94,11 +96,7 @@ pub fn close_lid() {
 pub fn skip_reveal() { advance(@round.answer, fitting.finished) }
 
 fn play_in(city: City) {
-  @dealt = dealing.next_deal(city)
-  @round = @dealt.round
-  @movement = Motion(@round)
-  @angle = @round.puzzle.clearest_angle()
-  @history.clear()
+  @current = Play(dealing.next_deal(city))
   scoreboard.unfreeze()
   link.forget()
 }

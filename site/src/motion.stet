@@ -19,7 +19,8 @@ const widest_turn = 30.0
 
 pub type Motion {
   seconds: F64 = 0.0,
-  pub readonly held_at: Angle? = none,  // She rocks unless she's held.
+  pub readonly is_held: Bool = false,  // She rocks unless she's held.
+  pub readonly angle: Angle = 2,       // Where she's held. It's kept for her while she rocks.
   pub readonly posture: Posture,
   pub readonly curtain: F64,  // It's up at 0, and down at 1.
   pub readonly reveal_seconds: F64 = 0.0,
@@ -35,7 +36,7 @@ pub fn Motion.new(round: Round) -> Motion {
 }
 
 pub fn Motion.advance(edit self, round: Round, shown: Pose, seconds: F64) {
-  claim @held_at == old @held_at and identical(@ties, old @ties)
+  claim @is_held == old @is_held and @angle == old @angle and identical(@ties, old @ties)
 
   @seconds += seconds
   if round.phase == :revealed { @reveal_seconds += seconds }
@@ -51,17 +52,25 @@ pub fn Motion.advance(edit self, round: Round, shown: Pose, seconds: F64) {
 // How far she's turned from the middle of her turn.
 pub fn Motion.her_turn(self) -> F64 {
   // README.md's angles are written out here, as they are for the check on each deal.
-  claim if @held_at is some(angle) { identical(result, [-20.0, -10.0, 0.0, 10.0, 20.0][angle]) }
+  claim if @is_held { identical(result, [-20.0, -10.0, 0.0, 10.0, 20.0][@angle]) }
 
-  if @held_at is some(angle) { return angle_degrees[angle] }
+  if @is_held { return angle_degrees[@angle] }
   widest_rock * (tau * @seconds / seconds_per_rock).sin()
 }
 
-// With none, she goes back to rocking. A reveal that has begun plays on undisturbed.
-pub fn Motion.hold_at(edit self, round: Round, angle: Angle?) {
-  claim @held_at == if round.phase == :revealed { old @held_at } else { angle }
+// Her turn into line starts from where she was, so neither of these disturbs a reveal.
+pub fn Motion.set_held(edit self, round: Round, is_held: Bool) {
+  claim @is_held == if round.phase == :revealed { old @is_held } else { is_held }
+  claim @angle == old @angle
 
-  if round.phase != :revealed { @held_at = angle }
+  if round.phase != :revealed { @is_held = is_held }
+}
+
+pub fn Motion.set_angle(edit self, round: Round, angle: Angle) {
+  claim @angle == if round.phase == :revealed { old @angle } else { angle }
+  claim @is_held == old @is_held
+
+  if round.phase != :revealed { @angle = angle }
 }
 
 pub fn Motion.turn_by(edit self, round: Round, degrees: F64) {
@@ -79,9 +88,9 @@ pub fn Motion.stop_turning(edit self) {
 
 // Any curtain or reveal goes at once, and she carries on rocking or holding still.
 pub fn Motion.begin_rehearsal(edit self, round: Round) {
-  claim @held_at == old @held_at
+  claim @is_held == old @is_held and @angle == old @angle
 
-  self = Motion { ..Motion(round), seconds: @seconds, held_at: @held_at }
+  self = Motion { ..Motion(round), seconds: @seconds, is_held: @is_held, angle: @angle }
 }
 
 pub fn Motion.begin_reveal(edit self, round: Round) {

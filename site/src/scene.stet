@@ -56,8 +56,8 @@ pub data Scene {
 
 pub fn Scene.new(round: Round, motion: Motion) -> Scene {
   // While she's held, time has no say in where she, her trunk or her tags are.
-  claim if round.phase != :revealed and motion.held_at is some(angle) {
-    held = round.puzzle.facing.turned(angle_degrees[angle])
+  claim if round.phase != :revealed and motion.is_held {
+    held = round.puzzle.facing.turned(angle_degrees[motion.angle])
     identical(result.her, in_trunk(round.puzzle, held))
       and identical(result.trunk.yaw, held.yaw)
       and identical(result.trunk.spot, her_spot)

@@ -54,7 +54,8 @@ test "held at any angle, she faces that way, and nothing on the stage moves" {
     var round = Round(Puzzle.deal(city, 2))
     if is_rehearsal { _ = round.rehearse() }
     var motion = Motion(round)
-    motion.hold_at(round, angle)
+    motion.set_held(round, true)
+    motion.set_angle(round, angle)
     first = Scene(round, motion)
     expect first.trunk.yaw == round.puzzle.facing.yaw + 10.0 * F64(angle - 2)
     expect frames(round, motion).all(it => it == first)
@@ -71,7 +72,8 @@ test "while she's held, the mannequin, the curtain and the camera settle within 
   var round = Round(Puzzle.deal(:paris, 41))
   if is_rehearsal { _ = round.rehearse() } else { round.start_building() }
   var motion = Motion(round)
-  motion.hold_at(round, 2)
+  motion.set_held(round, true)
+  motion.set_angle(round, 2)
   motion.advance(round, round.answer, 1.0)
   round.set_answer(tapped(taps))
   motion.turn_by(round, F64(pull))

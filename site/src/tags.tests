@@ -38,7 +38,8 @@ test "in every puzzle, her tags stay in the picture, clear of each joint and of 
     }
 
     for angle in 0..5 {
-      motion.hold_at(round, angle)
+      motion.set_held(round, true)
+      motion.set_angle(round, angle)
       expect_tags_clear(Scene(round, motion))
     }
   }
