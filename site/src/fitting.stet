@@ -18,6 +18,9 @@ pub const lid_lands = 3.6
 const front_closed = 4.2
 pub const finished = 4.8
 
+// After a fit, confetti then flies for this many seconds.
+pub const confetti_aloft = 4.5
+
 const lid_travel = 320.0
 
 // The earlier of these face the audience more.

@@ -66,6 +66,21 @@ test "a reveal starts from where she's held, whatever the switch then does, and 
   expect Scene(round, motion) == scene_at(round.puzzle, round.answer, 3.0)
 }
 
+test "skipping the reveal leaves no confetti in the air, and doesn't move her rocking on" {
+  var round = Round(Puzzle.deal(:paris, 4))
+  var motion = Motion(round)
+  round.start_building()
+  round.set_answer(copy round.puzzle.target)
+  motion.advance(round, round.answer, 1.0)
+  before = motion.her_turn()
+
+  round.close_lid()
+  motion.begin_reveal(round)
+  motion.skip_reveal_and_confetti(round)
+  expect motion.has_verdict() and Scene(round, motion).confetti_seconds >= confetti_aloft
+  expect motion.her_turn() == before
+}
+
 test "a lone mistake's dotted line follows her own limb" {
   puzzle = Puzzle.deal(:paris, 4)
   staged = scene_at(puzzle, puzzle.target.bent(:right_hip, :back), finished)

@@ -86,11 +86,13 @@ pub fn close_lid() {
   @current.motion.begin_reveal(@round)
   link.forget()
   dealing.record_closed_lid(@round.puzzle)
-  scoreboard.freeze()
-  scoreboard.record(@round.puzzle.city, @round.stars_won())
+  if Window.matches_media("(prefers-reduced-motion: reduce)") {
+    @current.motion.skip_reveal_and_confetti(@round)
+  } else {
+    scoreboard.freeze()
+  }
 
-  // This goes straight past both the reveal and its confetti.
-  if Window.matches_media("(prefers-reduced-motion: reduce)") { advance(@round.answer, 60.0) }
+  scoreboard.record(@round.puzzle.city, @round.stars_won())
 }
 
 pub fn skip_reveal() { advance(@round.answer, fitting.finished) }

@@ -98,6 +98,13 @@ pub fn Motion.begin_reveal(edit self, round: Round) {
   @turn_goal = 0.0
 }
 
+// No time really passes, so a rehearsal that follows finds her rocking from where she left off.
+pub fn Motion.skip_reveal_and_confetti(edit self, round: Round) {
+  rocked_for = @seconds
+  @advance(round, round.answer, fitting.finished + fitting.confetti_aloft)
+  @seconds = rocked_for
+}
+
 pub fn Motion.has_verdict(self) -> Bool { @reveal_seconds >= fitting.finished }
 
 // Runs from 0 to 1 as `time` runs from `start` to `end`, gently at both ends.

@@ -1,13 +1,13 @@
 // Paints a burst of confetti. Each scrap's flight follows from the time alone.
 import browser
 import random
+import ../fitting { confetti_aloft }
 import ./brush { Pen, cream, gold }
 
 const colors: List<Text> = [gold, cream, "#25bfb1", "#ff6b81", "#8ec5ff"]
-const seconds_aloft = 4.5
 
 pub fn paint(pen: Pen, seconds: F64) {
-  if not (0.0 < seconds < seconds_aloft) { return }
+  if not (0.0 < seconds < confetti_aloft) { return }
 
   var rng = random.new(1)
   spread = 1.0 - (-3.0 * seconds).exp()
@@ -17,7 +17,7 @@ pub fn paint(pen: Pen, seconds: F64) {
     y = -110.0 - 190.0 * lift * spread + (25.0 + 4.0 * spin) * seconds
 
     pen.save()
-    pen.global_alpha = min(seconds_aloft - seconds, 1.0)
+    pen.global_alpha = min(confetti_aloft - seconds, 1.0)
     pen.translate(x, y)
     pen.rotate(spin * seconds)
     pen.fill_style = colors[scrap % colors.size]

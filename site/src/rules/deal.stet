@@ -34,9 +34,9 @@ pub fn Deal.fresh(city: City, first_seed: Int, rehearsed: Rehearsed, closed: Las
 
   var seed = first_seed
   loop {
-    dealt = Deal.linked(city, seed, rehearsed)
-    was_just_shown = closed.has(city, dealt.round.puzzle.target)
-    if not dealt.round.is_rehearsal and not was_just_shown { return dealt }
+    puzzle = Puzzle.deal(city, seed)
+    is_passed_over = rehearsed.has(city, puzzle.target) or closed.has(city, puzzle.target)
+    if not is_passed_over { return Deal { seed, round: Round(puzzle) } }
     seed += 1
   }
 }
