@@ -8,9 +8,11 @@ import ./keyboard
 import ./panels/build { Build }
 import ./panels/help { Help }
 import ./panels/itinerary { Itinerary }
-import ./panels/outcome { Outcome, Suspense }
+import ./panels/outcome { Outcome }
+import ./panels/rehearsal { Rehearsal, RehearsalOutcome }
 import ./panels/share { Share }
 import ./panels/study { Study }
+import ./panels/verdict { Suspense }
 import ./rules/progress { most_stars }
 import ./scoreboard
 import ./stage { Stage }
@@ -44,14 +46,29 @@ view Page() {
       </div>
       // The key has each phase begin at the top of a panel that scrolls.
       <section class="panel" key={game.round.phase}>
-        match game.round.phase {
-          :studying => <Study/>
-          :building => <Build/>
-          :revealed => if game.has_verdict { <Outcome/> } else { <Suspense/> }
-        }
+        if game.round.is_rehearsal { <RehearsalPanel/> } else { <TryPanel/> }
       </section>
     </main>
     <toasts.ToastList/>
     <tooltips.Tooltips/>
   </div>
+}
+
+view TryPanel() {
+  match game.round.phase {
+    :studying => <Study/>
+    :building => <Build/>
+    :revealed => if game.has_verdict { <Outcome/> } else { <Suspense/> }
+  }
+}
+
+// She's in view all through a rehearsal, so it has no studying.
+view RehearsalPanel() {
+  if game.round.phase == :building {
+    <Rehearsal/>
+  } else if game.has_verdict {
+    <RehearsalOutcome/>
+  } else {
+    <Suspense/>
+  }
 }

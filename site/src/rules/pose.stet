@@ -16,6 +16,12 @@ pub table Bend | label: Str {
   folded       | "Folded"
 }
 
+// A bare "right" would read as "correct".
+pub fn Bend.in_words(self) -> Text {
+  word = @label.lower_ascii()
+  if self is :left | :right { "leaning {word}" } else { word }
+}
+
 pub type JointKind = spine | elbow | hip | knee
 
 pub table Joint | label: Str    | kind: JointKind | side: Side {
