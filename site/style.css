@@ -1,5 +1,8 @@
 @import "stet/look";
 
+/* .show says where the round is. It has .phase-studying, .phase-building or .phase-revealed, and
+   also .in-rehearsal from the start of a rehearsal through its verdict. */
+
 @palette { color: #f2c464 }
 
 :root {
@@ -7,6 +10,7 @@
   --radius: 10px;
   --gold: #f2c464;
   --cream: #fff3da;
+  --teal: #7df0dc;
   --night: #130d24;
   --panel: #1f1738;
   --line: #40346a;
@@ -30,7 +34,7 @@ body { background: var(--night); }
 
 .show > header { display: flex; align-items: center; gap: 0.4rem; }
 .show > header [aria-pressed]:not(:hover) { background: none; }
-.still[aria-pressed="true"] { color: #7df0dc; box-shadow: inset 0 0 0 1px; }
+.still[aria-pressed="true"] { color: var(--teal); box-shadow: inset 0 0 0 1px; }
 .still[aria-pressed="true"] svg { fill: currentColor; }
 
 h1 { margin-inline-end: auto; color: var(--gold); font-size: clamp(1.1rem, 4.6vw, 2rem); }
@@ -57,9 +61,9 @@ main {
 }
 
 canvas { flex: 1; width: 100%; height: 0; min-height: 0; border-radius: 14px; box-shadow: 0 0 0 1px var(--line); }
-.stage-building { cursor: ew-resize; touch-action: pinch-zoom; }
-.stage-revealed { cursor: ew-resize; touch-action: pan-y pinch-zoom; }
-.on-joint:not(.stage-revealed) { cursor: pointer; }
+.phase-building canvas { cursor: ew-resize; touch-action: pinch-zoom; }
+.phase-revealed canvas { cursor: ew-resize; touch-action: pan-y pinch-zoom; }
+.show:not(.phase-revealed) .on-joint { cursor: pointer; }
 
 /* The panel beside the stage */
 
@@ -79,20 +83,12 @@ canvas { flex: 1; width: 100%; height: 0; min-height: 0; border-radius: 14px; bo
 .panel h2 { font: 700 1.7rem/1.15 var(--font-heading); outline: none; }
 
 .panel footer {
-  position: sticky;
-  bottom: 0;
   display: grid;
   gap: 0.5rem;
   margin-top: auto;
   padding-block: 0.4rem 1.1rem;
   background: var(--panel);
 }
-
-/* The footer stays in view while the joints' buttons scroll under it. The padding is a row taller
-   than the footer, so that even a half covered button scrolls out when it gets the focus. */
-html:has(.joints) { --footer-room: 9.5rem; }
-html:has(.coaching) { --footer-room: 12rem; }
-.panel { scroll-padding-bottom: var(--footer-room); }
 
 .panel .primary { min-height: 2.9rem; font-size: 1.05rem; font-weight: 700; }
 .panel .second { padding-inline: 0.6rem; background: var(--line); font-size: 0.85rem; }
@@ -111,16 +107,13 @@ html:has(.coaching) { --footer-room: 12rem; }
   font-size: 1.05rem;
 }
 
-.count strong { color: #7df0dc; font: 700 2.8rem/1 var(--font-heading); }
+.count strong { color: var(--teal); font: 700 2.8rem/1 var(--font-heading); }
 
 .angle-slider label { display: flex; align-items: center; gap: 0.6rem; margin: 0; font-size: 0.85rem; }
 .angle-slider input { flex: 1; width: 5rem; height: 1.6rem; margin: 0; }
 
 /* The line keeps its room while it's empty, so that nothing moves as the words come and go. */
 #hard-angle { min-height: 1lh; color: #ffb27a; font-size: 0.85rem; line-height: 1.3; }
-
-/* While she's studied there's no --footer-room, so the slider keeps clear of the footer itself. */
-.panel:not(:has(.joints)) .angle-slider { scroll-margin-bottom: 4.5rem; }
 
 .joints { display: grid; gap: 0.35rem; }
 .joint { display: grid; grid-template-columns: 3rem 1fr; align-items: center; gap: 0.3rem; }
@@ -141,10 +134,10 @@ html:has(.coaching) { --footer-room: 12rem; }
 }
 
 .joint button:hover { color: var(--cream); }
-.joint button[aria-pressed="true"] { background: #7df0dc; color: var(--night); }
+.joint button[aria-pressed="true"] { background: var(--teal); color: var(--night); }
 .joint button:first-child[aria-pressed="true"] { background: var(--line); color: var(--cream); }
 
-.joints + footer { border-top: 1px solid var(--line); }
+.phase-building .panel footer { border-top: 1px solid var(--line); }
 .lid { display: grid; }
 .tools { display: flex; gap: 0.3rem; }
 .tools button { padding-inline: min(0.7rem, 2.5vw); }
@@ -152,7 +145,7 @@ html:has(.coaching) { --footer-room: 12rem; }
 
 .rehearsal { display: flex; align-items: center; justify-content: space-between; }
 .coaching { line-height: 1.3; }
-.differing { color: #7df0dc; font-weight: 700; }
+.differing { color: var(--teal); font-weight: 700; }
 .hint { min-height: 1lh; font-size: min(0.9rem, 4vw); }
 
 .suspense { display: flex; flex-wrap: wrap; align-items: center; gap: 0.7rem 0.3rem; padding-bottom: 0.7rem; }
@@ -244,6 +237,33 @@ dialog.help { width: 50rem; max-width: calc(100vw - 2rem); background: var(--pan
   .panel footer { padding-bottom: 0.7rem; }
 }
 
+/* Keeping things in view */
+
+/* The footer stays in view while the rest of the panel scrolls under it, so whatever is scrolled
+   into view has to leave it room. While building, that's a row more than the footer's height, so
+   that even a half covered button scrolls out when it gets the focus. */
+:root {
+  --room-for-study-footer: 4.5rem;
+  --room-for-build-footer: 9.5rem;
+  --room-for-rehearsal-footer: 12rem;
+  --room-for-lid-alone: 5rem;
+}
+
+.panel footer { position: sticky; bottom: 0; }
+.panel { scroll-padding-bottom: var(--footer-room); }
+
+/* This is set on html, since it's the whole page that scrolls on an upright phone. */
+html:has(.phase-building) { --footer-room: var(--room-for-build-footer); }
+html:has(.phase-building:where(.in-rehearsal)) { --footer-room: var(--room-for-rehearsal-footer); }
+
+/* It takes three things to begin each look at her with the slider in view.
+   1. come_into_view, in panels/slider.stet, scrolls to it, since the page may have been anywhere.
+   2. In a short window, such as 320 by 480, that would leave it under the footer. In a rehearsal
+      --footer-room prevents that, and while she's studied the margin here does.
+   3. After a reload from far down a rehearsal, an upright phone's page is pulled back to its foot,
+      however it's scrolled. So there the slider also sticks below the stage, by a rule below. */
+.phase-studying .angle-slider { scroll-margin-bottom: var(--room-for-study-footer); }
+
 /* With no room for the controls beside it, the stage stays in view while they scroll under it. */
 
 @media (max-width: 52rem) and (orientation: portrait), (max-width: 32rem) {
@@ -252,7 +272,7 @@ dialog.help { width: 50rem; max-width: calc(100vw - 2rem); background: var(--pan
   html { scroll-padding-bottom: var(--footer-room); }
 
   /* Two figures side by side need less height, which leaves more for the controls. */
-  html:has(.wide-shot) { --stage-height: min(60vw, 44svh); }
+  html:has(.in-rehearsal) { --stage-height: min(60vw, 44svh); }
   .show { height: auto; min-height: 100dvh; max-height: none; }
   .itinerary { grid-template-columns: repeat(4, 1fr); }
   main { grid-template: auto 1fr / minmax(0, 1fr); }
@@ -260,14 +280,14 @@ dialog.help { width: 50rem; max-width: calc(100vw - 2rem); background: var(--pan
   .panel { overflow: visible; }
 
   /* Only words scroll while she's studied, so there's room for the slider to stay with the stage. */
-  .panel:not(:has(.joints)) .angle-slider { position: sticky; top: var(--stage-height); background: var(--panel); }
+  .phase-studying .angle-slider { position: sticky; top: var(--stage-height); background: var(--panel); }
 }
 
 /* With no room for the whole footer, only "Close the lid" stays in view. */
 
 @media (max-height: 22rem), (max-width: 32rem) and (max-height: 30rem) {
-  html:has(.joints) { --footer-room: 5rem; }
-  .panel .joints + footer { display: contents; }
+  html:has(.phase-building) { --footer-room: var(--room-for-lid-alone); }
+  .phase-building .panel footer { display: contents; }
   .panel .lid { position: sticky; bottom: 0; padding-block: 0.25rem; background: var(--panel); }
   .panel .lid .primary { min-height: 2.2rem; }
 }
@@ -275,5 +295,5 @@ dialog.help { width: 50rem; max-width: calc(100vw - 2rem); background: var(--pan
 /* Here the verdict's buttons would cover the verdict. */
 
 @media (max-width: 32rem) and (max-height: 30rem) {
-  .panel .summary ~ footer { position: static; }
+  .phase-revealed .panel footer { position: static; }
 }

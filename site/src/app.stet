@@ -21,8 +21,10 @@ import ./stillness { StillSwitch }
 with Dice = FairDice {}
 
 view Page() {
+  // These classes tell style.css where the round is.
   <div
-    class="show dark"
+    class="show dark phase-{game.round.phase.name}"
+    class.in-rehearsal={game.round.is_rehearsal}
     on.keydown={keyboard.press(event)}
     on.pointerdown={hand.notice_pinch(event)}
   >

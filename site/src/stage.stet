@@ -52,8 +52,6 @@ pub view Stage() {
   <canvas
     role="img"
     aria-label={description()}
-    class="stage-{game.round.phase.name}"
-    class.wide-shot={game.round.is_rehearsal}
     class.on-joint={hand.active_joint is not none}
     on.mount={await animate(element)}
     on.pointerdown={hand.press(event)}

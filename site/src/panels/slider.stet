@@ -5,6 +5,7 @@ import ../stillness
 
 pub view Slider() {
   // This view appears as studying, a peek or a rehearsal begins. A new deal can also find it there.
+  // Scrolling isn't enough by itself, and style.css says why under "Keeping things in view".
   task come_into_view {
     restart on game.address
 

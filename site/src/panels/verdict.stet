@@ -23,7 +23,7 @@ pub view Announcement() {
   live mistakes = game.round.mistakes()
 
   <h2 tabindex="-1" autofocus>{headline(@verdict)}</h2>
-  <p class="summary">
+  <p>
     match @verdict {
       :fits => "Every joint matches. The trunk is shut and ready for the train."
       :mirrored => "You remembered every bend, but exchanged her left and right. Her trunk is only lined one way."
